@@ -1,0 +1,16 @@
+# Notes
+
+## Open questions about the spec
+- The spec wants a sowing depth from how far *each* one sank, but describes one rescue. So the story
+  is told twice, and they take turns to stop.
+- A loop can't join if someone is still going down in it. So a vegetable sinks until it floats, with
+  its face clear of the pool, and the loop in which it waits for a hand comes after that.
+
+## Rules that must always hold
+1. A foot that lands hard stays on the surface.
+2. A foot that lingers always sinks.
+3. Whoever keeps running stays on top. The rescuer never stops jogging, and nor does a hug.
+4. Loops join without a jump, and so does each row with the next.
+5. Each character keeps its proportions and markings in every frame.
+6. Frames sit on an even grid, and nobody is cut off by the edge of a frame.
+7. The packet's sowing depths are how far the two really sank on the sheet.
