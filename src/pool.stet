@@ -36,11 +36,12 @@ pub type Move =
 // last.
 pub fn blow_for(frames: Firmness) -> Int { hard_blow * frames * frames }
 
-pub fn Load.firmness(self, fall: Height) -> Firmness {
-  claim (result > 0) == (@weight * fall >= hard_blow)
-  claim every frames: Firmness { (result >= frames) == (@weight * fall >= blow_for(frames)) }
+// Returns how long the pool stays firm under a foot that falls from this height.
+pub fn firmness(weight: Weight, fall: Height) -> Firmness {
+  claim (result > 0) == (weight * fall >= hard_blow)
+  claim every frames: Firmness { (result >= frames) == (weight * fall >= blow_for(frames)) }
 
-  blow = @weight * fall
+  blow = weight * fall
   if blow >= blow_for(4) { return 4 }
   if blow >= blow_for(3) { return 3 }
   if blow >= blow_for(2) { return 2 }
@@ -76,7 +77,7 @@ pub fn Foot.after(self, move: Move, load: Load) -> Foot {
     (:sunk(depth), _) => sink(depth, load)
     (_, :lift(height)) => :aloft(height)
     (_, :haul(_)) => :aloft(1)
-    (:aloft(fall), :press) => stand(load.firmness(fall), load)
+    (:aloft(fall), :press) => stand(firmness(load.weight, fall), load)
     (:firm(frames), :press) => stand(frames, load)
   }
 }
