@@ -1,0 +1,25 @@
+const inks: [Color; 2] = [0x102030, 0xa0b0c0]
+
+expect mix(0x000000, 0xff8040, 50) == 0x7f4020
+expect mix(0x123456, white, 0) == 0x123456
+expect sprite("#o. .#.", inks).facing(-1) == sprite(".o# .#.", inks)
+expect sprite("#. .o", inks).enlarged(2) == sprite("##.. ##.. ..oo ..oo", inks)
+expect sprite("... .#. ...", inks).outlined(inks[1]) == sprite(".o. o#o .o.", inks)
+
+test "a PPM file has its header and then each pixel, with magenta for the clear ones" {
+  pixels: List<u8> = [0x10, 0x20, 0x30, 255, 0, 255]
+  expect sprite("#.", inks).ppm() == concat(["P6\n2 1\n255\n", pixels])
+}
+
+test "a stamp keeps what's under its clear pixels, and doesn't wrap around the edge" {
+  var picture = sprite("### ###", inks)
+  picture.stamp(sprite("oo .o", inks), 2, 0)
+  expect picture == sprite("##o ###", inks)
+}
+
+test "lines and ellipses" {
+  var picture = Canvas(7, 3)
+  picture.line(point(0, 0), point(2, 2), inks[0])
+  picture.ellipse(point(5, 1), 1, 1, inks[1])
+  expect picture == sprite("#....o. .#..ooo ..#..o.", inks)
+}
