@@ -1,0 +1,125 @@
+// The story, as told by the feet. The script says only what each foot tries to do, and the pool
+// decides what becomes of it.
+import ./gait { Gait, is_in_step, running_stays_up, solve }
+import ./pool { Foot, Load, Move }
+
+// An act has these scenes in this order, and each is a row of the sheet.
+pub table Scene | is_loop: Bool {
+  run           | true
+  hesitate      | false
+  sink          | false
+  turn_back     | false
+  reach         | true
+  pull          | false
+  pop_free      | false
+  hug           | true
+  set_off       | false
+}
+
+pub const scene_frames = gait.loop_frames
+pub const act_frames = 9 * scene_frames
+
+// A frame of an act. The last value is the moment at which the next act begins.
+pub type Frame = Int where 0 <= it <= act_frames
+
+pub fn Scene.start(self) -> Frame { Int(self) * scene_frames }
+
+pub type Role = straggler | rescuer
+pub type Side = Int where 0 <= it <= 1  // 0 is on the left of the picture
+
+// Every gait has its first foot landing at this frame, and the straggler leaves it there.
+pub const stop_frame = 36
+
+// The straggler's other foot dithers in the air until this frame.
+const set_down_frame = 47
+
+pub const grip_frame = 122
+pub const pop_frame = 144
+const heave_frames = 7
+const flight_height = 13
+
+// The straggler comes down from the flight on a footfall, and so is running when it lands.
+pub fn landing_frame(gait: Gait) -> Frame { 164 / gait.cadence.step * gait.cadence.step }
+
+// Returns how far above its usual path the straggler is, as it flies out of the pool.
+pub fn altitude(gait: Gait, frame: Frame) -> Int {
+  flown = frame - pop_frame + 1
+  length = landing_frame(gait) - pop_frame + 1
+  if 0 < flown < length {
+    4 * flight_height * flown * (length - flown) / (length * length)
+  } else {
+    0
+  }
+}
+
+// The second foot is one step ahead of the first.
+pub fn stride_frame(gait: Gait, side: Side, frame: Frame) -> Size {
+  frame + side * gait.cadence.step
+}
+
+fn script(gait: Gait, load: Load, role: Role, side: Side, frame: Frame) -> Move {
+  running = gait.move_at(stride_frame(gait, side, frame))
+  if role is :rescuer or frame < stop_frame or frame >= landing_frame(gait) { return running }
+  if side == 1 and frame < set_down_frame {
+    return :lift((gait.lift * (set_down_frame - frame)).ceil_div(set_down_frame - stop_frame))
+  }
+
+  if frame < grip_frame { return :press }
+  if frame < pop_frame { return heave(load, frame - grip_frame) }
+  if frame == pop_frame { return :haul(0) }
+  :lift(altitude(gait, frame) + if running is :lift(height) { height } else { 1 })
+}
+
+// The pull comes in heaves, and the pool takes a little back between them.
+fn heave(load: Load, pulled: Size) -> Move {
+  if pulled % heave_frames >= 4 { return :press }
+  progress = pulled / heave_frames * 4 + pulled % heave_frames + 1
+  :haul(load.floats_at * (15 - progress) / 15)
+}
+
+// Returns what has become of one foot in each frame of an act.
+pub fn footsteps(load: Load, leg: gait.LegLength, role: Role, side: Side) -> List<Foot> {
+  claim result.size == act_frames + 1
+
+  // The rescuer never sinks at all. The straggler stays up until it stops.
+  claim every frame in 0..result.size {
+    if role is :rescuer or frame < stop_frame { result[frame] is not :sunk(_) }
+  }
+
+  gait = solve(load.weight, leg)
+  var foot = Foot.aloft(gait.lift), steps = List<Foot>()
+  for frame in 0..act_frames + 1 {
+    invariant steps.size == frame
+    invariant if frame == 0 { foot == :aloft(gait.lift) }
+    invariant if frame > 0 and (role is :rescuer or frame <= stop_frame) {
+      is_in_step(foot, gait, stride_frame(gait, side, frame - 1))
+    }
+
+    invariant every past in 0..steps.size {
+      if role is :rescuer or past < stop_frame { steps[past] is not :sunk(_) }
+    }
+
+    if frame > 0 and (role is :rescuer or frame < stop_frame) {
+      proof running_stays_up(
+        foot,
+        gait,
+        load,
+        stride_frame(gait, side, frame - 1),
+        stride_frame(gait, side, frame),
+      )
+    }
+
+    foot = foot.after(script(gait, load, role, side, frame), load)
+    steps.push(foot)
+  }
+
+  steps
+}
+
+// Returns the lowest that any of these feet went, in fractions of a pixel.
+pub fn deepest(steps: [Foot]) -> Int {
+  claim every foot in steps { foot.depth() <= result }
+  claim result == 0 or any foot in steps { foot.depth() == result }
+
+  steps.map(foot => foot.depth()).max() else 0
+}
