@@ -7,6 +7,10 @@ pub table Build | shortest_leg: Int | longest_leg: Int | arm: Int | pixels_per_g
   slight        | 13                | 18               | 13       | 12
 }
 
+pub fn Build.other(self) -> Build {
+  if self is :stout { :slight } else { :stout }
+}
+
 pub type Marking = rings | capped | tipped | stripes | ribs | speckles | creases | plain
 pub type Foliage = blades | spears | fronds | vine | sprig
 

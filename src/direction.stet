@@ -31,8 +31,8 @@ pub data Cue {
   gesture: Gesture,
 }
 
-// How far apart the two stand, which depends on their sizes.
-pub data Spacing { reach: F64, hug: F64 }
+// How far apart the two stand, and how low the rescuer has to bend. These depend on their sizes.
+pub data Spacing { reach: F64, crouch: F64, hug: F64 }
 
 pub const running_speed = 3.0
 
@@ -77,7 +77,7 @@ fn place(role: Role, spacing: Spacing, time: F64) -> F64 {
         (25, -rear_x),
         (48, 38),
         (73, 38),
-        (92, helping),
+        (94, helping),
         (145, helping),
         (164, hugging),
         (194, hugging),
@@ -158,7 +158,7 @@ pub fn cue(role: Role, spacing: Spacing, frame: Frame) -> Cue {
         speed,
         facing: if frame < turn_frame { 1 } else { -1 },
         lean: lean + speed * 0.03,
-        crouch: ease([(86, 0), (95, 1), (144, 1), (152, 0)], time),
+        crouch: ease([(86, 0), (95, spacing.crouch), (130, spacing.crouch), (144, 0)], time),
         droop: 0,
         mood,
         gesture,

@@ -1,6 +1,6 @@
 import ./story { Scene }
 
-const spacing = Spacing { reach: 36, hug: 19 }
+const spacing = Spacing { reach: 36, crouch: 2, hug: 19 }
 
 expect ease([(10, 2), (20, 6)], 0) == 2
 expect ease([(10, 2), (20, 6)], 15) == 4

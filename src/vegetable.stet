@@ -24,6 +24,7 @@ pub data Vegetable {
   boot_color: Color,
   body: Canvas,  // with its markings, but no face
   face_row: Int,
+  shoulder_row: Int,
   leaves: List<Leaf>,
   leg: LegLength,
   load: Load,
@@ -55,9 +56,10 @@ fn grow(edit rng: Rng, build: Build) -> Vegetable {
   leg = rng.between(build.shortest_leg, build.longest_leg)
   face_row = body.height * (if kind.shape.taper < -0.3 { 19 } else { 29 }) / 100
 
-  // It goes in past its legs, and floats with its chin just clear.
-  below_face = body.height - face_row - face_height
-  wet_rows = rng.between(below_face * 2 / 3, below_face)
+  // It goes in past its legs, and floats with its chin and shoulders just clear.
+  shoulder_row = max(face_row + 7, body.height / 2 - 1)
+  deepest_rows = body.height - shoulder_row - 3
+  wet_rows = rng.between(deepest_rows * 2 / 3, deepest_rows)
   floats_at = (stance(leg) - hip_inset + wet_rows) * pool.depth_per_pixel
   Vegetable {
     kind,
@@ -66,6 +68,7 @@ fn grow(edit rng: Rng, build: Build) -> Vegetable {
     leaf_color: pick(edit rng, leaf_colors),
     boot_color: pick(edit rng, boot_colors),
     face_row,
+    shoulder_row,
     leaves: sprout(edit rng, kind),
     leg,
     load: Load { weight: body.area() / build.pixels_per_gram, floats_at },
@@ -99,3 +102,15 @@ fn sprout(edit rng: Rng, kind: Kind) -> List<Leaf> {
 pub fn stance(leg: LegLength) -> Int { leg - 2 }
 
 pub fn Vegetable.gait(self) -> Gait { gait.solve(@load.weight, @leg) }
+
+pub fn Vegetable.hip_row(self) -> Int { @body.height - 1 - hip_inset }
+
+// Returns the height of the shoulders when standing.
+pub fn Vegetable.shoulder_height(self) -> Int { stance(@leg) + @hip_row() - @shoulder_row }
+
+// Returns how many pixels a row of the body has on either side of its middle.
+pub fn Vegetable.half_width(self, row: Int) -> Int {
+  var count = 0
+  while @body.has(@body.width / 2 + count + 1, row) { count += 1 }
+  count
+}

@@ -1,0 +1,57 @@
+// One telling of the story. The sheet has two acts, so that each companion has a turn at sinking.
+import ./canvas { pixel }
+import ./catalog { Build }
+import ./direction { Spacing }
+import ./pool { Foot }
+import ./pose { Pose, Stance }
+import ./story { Frame, Role }
+import ./vegetable { Pair, Vegetable }
+
+// One companion's part in an act, with what becomes of each foot in every frame.
+pub data Part { runner: Vegetable, role: Role, steps: [List<Foot>; 2] }
+
+fn cast(runner: Vegetable, role: Role) -> Part {
+  left = story.footsteps(runner.load, runner.leg, role, 0)
+  right = story.footsteps(runner.load, runner.leg, role, 1)
+  Part { runner, role, steps: [left, right] }
+}
+
+// `heading` is 1 if the act begins by running to the right, and -1 if to the left.
+pub data Act { straggler: Part, rescuer: Part, heading: Int, spacing: Spacing }
+
+// Returns the act in which this one of the pair stops and sinks.
+pub fn Act.new(pair: Pair, sinker: Build) -> Act {
+  straggler = pair.of(sinker)
+  rescuer = pair.of(sinker.other())
+  Act {
+    straggler: cast(straggler, :straggler),
+    rescuer: cast(rescuer, :rescuer),
+    heading: if sinker is :stout { 1 } else { -1 },
+    spacing: pose.spacing(straggler, rescuer),
+  }
+}
+
+pub fn Act.part(self, role: Role) -> read Part {
+  if role is :straggler { @straggler } else { @rescuer }
+}
+
+pub fn Act.role_of(self, build: Build) -> Role {
+  if @straggler.runner.kind.build == build { :straggler } else { :rescuer }
+}
+
+// The second act starts where the first ended, and so it ends where the first started.
+pub fn Act.camera(self, frame: Frame) -> Int {
+  gone = pixel(direction.camera(F64(frame)))
+  if @heading > 0 { gone } else { pixel(direction.camera(F64(story.act_frames))) - gone }
+}
+
+fn Act.stance(self, part: Part, frame: Frame) -> Stance {
+  cue = direction.cue(part.role, @spacing, frame).heading(@heading)
+  pose.stand(part.runner, part.role, cue, [part.steps[0][frame], part.steps[1][frame]], frame)
+}
+
+pub fn Act.pose(self, role: Role, frame: Frame) -> Pose {
+  own = @part(role)
+  friend = @part(if role is :straggler { :rescuer } else { :straggler })
+  pose.pose(own.runner, @stance(own, frame), friend.runner, @stance(friend, frame))
+}

@@ -1,0 +1,58 @@
+import ./pose { Limb }
+
+fn is_as_long(limb: Limb, length: Int) -> Bool {
+  bones = [limb.joint - limb.root, limb.tip - limb.joint]
+  bones.all(bone => bone.length().is_near(F64(length) / 2, 0.000001))
+}
+
+test "arms and legs keep their length in every frame" (seed: Int, sinker: Build, role: Role) {
+  act = Act(vegetable.grow_pair(seed), sinker)
+  runner = act.part(role).runner
+  for frame in 0..story.act_frames {
+    posed = act.pose(role, frame)
+    expect posed.legs.all(leg => is_as_long(leg, runner.leg))
+    expect posed.arms.all(arm => is_as_long(arm, runner.kind.build.arm))
+  }
+}
+
+test "each foot is drawn on, over or under the surface, as the pool says" (
+  seed: Int,
+  sinker: Build,
+  role: Role,
+) {
+  act = Act(vegetable.grow_pair(seed), sinker)
+  for frame in 0..story.act_frames {
+    for side, leg in act.pose(role, frame).legs {
+      sole = pixel(leg.tip.y)
+      match act.part(role).steps[side][frame] {
+        :aloft(_) => expect sole < pose.surface
+        :firm(_) => expect sole == pose.surface
+        :sunk(_) => expect sole > pose.surface
+      }
+    }
+  }
+}
+
+test "their hands stay joined all through the pull" (seed: Int, sinker: Build) {
+  act = Act(vegetable.grow_pair(seed), sinker)
+  leading = if act.heading > 0 { 1 } else { 0 }
+  for frame in story.grip_frame..=story.pop_frame {
+    held = act.pose(:straggler, frame).arms[leading].tip
+    helping = act.pose(:rescuer, frame).arms[1 - leading].tip
+    expect (held - helping).length() < 1
+  }
+}
+
+test "nobody jumps from one frame to the next" (seed: Int, sinker: Build, role: Role) {
+  act = Act(vegetable.grow_pair(seed), sinker)
+  for frame in 0..story.act_frames {
+    before = act.pose(role, frame).stance.trunk
+    after = act.pose(role, frame + 1).stance.trunk
+    expect (after.x - before.x).abs() <= 3 and (after.top - before.top).abs() <= 5
+  }
+}
+
+// With this seed, a rescuer that stood upright couldn't get its hand down to the straggler's.
+test "a tall rescuer bends its knees" {
+  expect Act(vegetable.grow_pair(21887), :stout).spacing.crouch > 0
+}
