@@ -1,23 +1,33 @@
-// Grows two vegetables from a seed, and says how each of them runs.
+// Grows two vegetables from a seed, and saves their pictures in a folder.
 import cli
+import io
 import ./catalog { Build }
-import ./vegetable { Vegetable }
+import ./sheet
+import ./vegetable { Pair, Vegetable }
 
 // Grows two little vegetables, and runs them over a pool of cornstarch.
 data Options {
-  seed: Int,  // any whole number
+  seed: Int,         // any whole number
+  folder: cli.File,  // where to save the pictures
 }
 
-Options is cli.Cli { seed as "SEED" }
+Options is cli.Cli { seed as "SEED", folder as "FOLDER" }
 
 fn introduce(runner: Vegetable) -> Text {
   gait = runner.gait()
   "{runner.variety}, a {runner.load.weight} g {runner.kind.title()}, {gait.cadence.verb} along"
 }
 
+fn save(pair: Pair, folder: Path) {
+  io.make_folders(folder)
+  io.save("{folder}/sheet.ppm", sheet.draw(pair).ppm())
+  io.save("{folder}/sheet.json", sheet.atlas(pair))
+}
+
 fn main() -> u8 {
   options = cli.read<Options>("seedlings") catch e { return cli.report(e) }
   pair = vegetable.grow_pair(options.seed)
+  save(pair, options.folder.path()) catch e { return io.report(1, "seedlings: {e}") }
   for build in Build.all { Console.print("{introduce(pair.of(build))}.") }
   0
 }

@@ -1,12 +1,30 @@
 // These tests run the real main on a simulated machine.
-import server/scenarios { run_command }
+import server/scenarios { read_file, read_file_bytes, run_command }
 
-fn with_tool(scene: fn()) { scenarios.run(main, autostart: false, scene) }
-
-test "it introduces both companions" with scenarios {
-  with_tool(() => { expect run_command("7").stdout.lines().size == 2 })
+fn with_tool(scene: fn()) {
+  scenarios.run(main, autostart: false, files: [("taken", "")], scene)
 }
 
-test "a seed has to be a whole number" with scenarios {
-  with_tool(() => { expect run_command(each("", "beet", "1.5")).exit_code == 2 })
+test "it saves the pictures, and introduces both companions" with scenarios {
+  set_time_limit(120s)
+  with_tool(() => {
+    ran = run_command("7 new/pair")
+    expect ran.exit_code == 0 and ran.stdout.lines().size == 2
+    expect read_file_bytes("new/pair/sheet.ppm") is some(file)
+      and file.starts_with("P6\n3072 1728\n")
+    expect read_file("new/pair/sheet.json") == sheet.atlas(vegetable.grow_pair(7))
+  })
+}
+
+test "it needs a whole number and a folder" with scenarios {
+  with_tool(() => {
+    expect run_command(each("", "7", "beet out", "1.5 out")).exit_code == 2
+  })
+}
+
+test "it says so if it can't save" with scenarios {
+  with_tool(() => {
+    ran = run_command("7 taken")
+    expect ran.exit_code == 1 and ran.stdout == "" and ran.stderr.contains("taken")
+  })
 }
