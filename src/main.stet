@@ -1,6 +1,7 @@
 // Grows two vegetables from a seed, and saves their pictures in a folder.
 import cli
 import io
+import ./backdrop { Garden }
 import ./catalog { Build }
 import ./sheet
 import ./vegetable { Pair, Vegetable }
@@ -9,6 +10,7 @@ import ./vegetable { Pair, Vegetable }
 data Options {
   seed: Int,         // any whole number
   folder: cli.File,  // where to save the pictures
+  cutout: Bool,      // leave the scenery off the sheet, and fill its place with magenta
 }
 
 Options is cli.Cli { seed as "SEED", folder as "FOLDER" }
@@ -18,16 +20,17 @@ fn introduce(runner: Vegetable) -> Text {
   "{runner.variety}, a {runner.load.weight} g {runner.kind.title()}, {gait.cadence.verb} along"
 }
 
-fn save(pair: Pair, folder: Path) {
+fn save(pair: Pair, garden: Garden?, folder: Path) {
   io.make_folders(folder)
-  io.save("{folder}/sheet.ppm", sheet.draw(pair).ppm())
+  io.save("{folder}/sheet.ppm", sheet.draw(pair, garden).ppm())
   io.save("{folder}/sheet.json", sheet.atlas(pair))
 }
 
 fn main() -> u8 {
   options = cli.read<Options>("seedlings") catch e { return cli.report(e) }
   pair = vegetable.grow_pair(options.seed)
-  save(pair, options.folder.path()) catch e { return io.report(1, "seedlings: {e}") }
+  garden = if options.cutout { none } else { backdrop.plant(options.seed) }
+  save(pair, garden, options.folder.path()) catch e { return io.report(1, "seedlings: {e}") }
   for build in Build.all { Console.print("{introduce(pair.of(build))}.") }
   0
 }

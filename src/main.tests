@@ -28,3 +28,13 @@ test "it says so if it can't save" with scenarios {
     expect ran.exit_code == 1 and ran.stdout == "" and ran.stderr.contains("taken")
   })
 }
+
+test "only a cutout has magenta in its corner" with scenarios {
+  set_time_limit(120s)
+  with_tool(() => {
+    is_cutout = each(false, true)
+    expect run_command(if is_cutout { "7 pair --cutout" } else { "7 pair" }).exit_code == 0
+    magenta: List<u8> = [255, 0, 255]
+    expect read_file_bytes("pair/sheet.ppm") is some(file) and file.ends_with(magenta) == is_cutout
+  })
+}

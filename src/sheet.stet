@@ -1,6 +1,7 @@
 // Lays the frames out on an even grid, with one scene in each row, and describes it for a game.
 import json { Json }
 import ./act { Act }
+import ./backdrop { Garden }
 import ./canvas { Canvas }
 import ./catalog { Build }
 import ./pose { frame_height, frame_width }
@@ -20,14 +21,14 @@ fn row_of(sinker: Build, scene: Scene) -> Row { Int(sinker) * rows / 2 + Int(sce
 // Returns the top left corner of a frame.
 fn corner(row: Row, column: Column) -> (Int, Int) { (column * frame_width, row * frame_height) }
 
-pub fn draw(pair: Pair) -> Canvas {
+pub fn draw(pair: Pair, garden: Garden?) -> Canvas {
   var sheet = Canvas(columns * frame_width, rows * frame_height)
   for sinker in Build.all {
     act = Act(pair, sinker)
     for scene in Scene.all {
       for column in 0..columns {
         (left, top) = corner(row_of(sinker, scene), column)
-        sheet.stamp(shot.companions(act, scene.start() + column), left, top)
+        sheet.stamp(shot.draw(act, scene.start() + column, garden), left, top)
       }
     }
   }

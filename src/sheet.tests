@@ -8,7 +8,8 @@ test "the atlas names every row once, in order" {
 test "cutting the sheet on the grid gives back the frames of the story, in reading order" {
   set_time_limit(120s)
   pair = vegetable.grow_pair(7)
-  sheet = draw(pair)
+  garden = backdrop.plant(7)
+  sheet = draw(pair, garden)
   expect (sheet.width, sheet.height) == (24 * 128, 18 * 96)
   acts = [Act(pair, :stout), Act(pair, :slight)]
   for index in 0..24 * 18 by 7 {
@@ -19,6 +20,6 @@ test "cutting the sheet on the grid gives back the frames of the story, in readi
       }
     }
 
-    expect cut == shot.companions(acts[index / 216], index % 216)
+    expect cut == shot.draw(acts[index / 216], index % 216, garden)
   }
 }

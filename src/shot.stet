@@ -1,9 +1,17 @@
 // Puts one frame of the sheet together.
 import ./act { Act }
+import ./backdrop { Garden }
 import ./canvas { Canvas }
 import ./figure
 import ./pose { frame_height, frame_width }
 import ./story { Frame }
+
+// Without a garden, the ground is left clear for a game's own scenery.
+pub fn draw(act: Act, frame: Frame, garden: Garden?) -> Canvas {
+  var picture = garden?.view(act.camera(frame)) else Canvas(frame_width, frame_height)
+  picture.stamp(companions(act, frame), 0, 0)
+  picture
+}
 
 // Returns the two companions on a clear ground. The slight one is in front, so it's never hidden.
 pub fn companions(act: Act, frame: Frame) -> Canvas {
