@@ -5,13 +5,13 @@ import ./canvas { Canvas, Color, mix, point, white }
 import ./pose { frame_height, frame_width }
 import ./vegetable { pick }
 
-pub const starch: Color = 0xf4f1e8
-pub const starch_shade: Color = 0xd9d8dc
-pub const starch_edge: Color = 0xa3a6bd
+pub const starch: Color = 0xebe8e0
+pub const starch_shade: Color = 0xd0cfd6
+pub const starch_edge: Color = 0x9699b3
 
-const hedge_top = 52
-const rim_top = 69
-const pool_top = 76
+const hedge_top = 57
+const rim_top = 73
+const pool_top = 80
 
 // The sky is too far away to move, so it's painted just once.
 pub data Garden { sky: Canvas, hedge: Color, enamel: Color }
@@ -29,7 +29,7 @@ pub fn plant(seed: Int) -> Garden {
   (zenith, horizon, hedge, enamel) = pick(edit rng, weathers)
   for y in 0..rim_top {
     for x in 0..frame_width {
-      band = min((y + (x + y) % 2 * 2) / 11, 5)
+      band = min((y + (x + y) % 2 * 2) / 12, 5)
       sky.set(x, y, mix(zenith, horizon, band * 20))
     }
   }
@@ -52,10 +52,10 @@ fn cloud(edit sky: Canvas, x: Int, y: Int, color: Color) {
 
 // The ripples on the pool, each with its place, its row and its length.
 const ripples: [(Int, Int, Int); 8] = [
-  (3, 79, 7),
-  (41, 80, 9),
-  (22, 83, 5),
-  (58, 86, 8),
+  (3, 82, 7),
+  (41, 83, 9),
+  (22, 85, 5),
+  (58, 87, 8),
   (9, 89, 11),
   (36, 91, 6),
   (62, 93, 5),
@@ -89,7 +89,7 @@ pub fn Garden.view(self, camera: Int) -> Canvas {
     for (start, y, length) in ripples {
       if (x + camera - start).floor_mod(72) < length {
         picture.set(x, y, mix(starch, starch_shade, 70))
-        picture.set(x, y + 1, white)
+        picture.set(x, y + 1, mix(starch, white, 60))
       }
     }
   }

@@ -1,13 +1,9 @@
 import ./story { Scene }
-import ./catalog
 import ./vegetable
 
 // The frame after a row's last is the first of the next row. If that's also the row's own first
 // frame, then going round the loop is the same step as going on with the story.
-test "every loop comes back to its first frame, pixel for pixel" (
-  seed: Int,
-  sinker: catalog.Build,
-) {
+test "every loop comes back to its first frame, pixel for pixel" (seed: Int, sinker: Build) {
   act = Act(vegetable.grow_pair(seed), sinker)
   garden = backdrop.plant(seed)
   for scene in Scene.all.filter(scene => scene.is_loop) {
@@ -17,7 +13,7 @@ test "every loop comes back to its first frame, pixel for pixel" (
 
 test "each act runs straight into the other, so the whole sheet is a loop" (
   seed: Int,
-  sinker: catalog.Build,
+  sinker: Build,
 ) {
   pair = vegetable.grow_pair(seed)
   garden = backdrop.plant(seed)
