@@ -4,6 +4,7 @@ import ./backdrop { Garden }
 import ./canvas { Canvas }
 import ./catalog { Build }
 import ./figure
+import ./flourish
 import ./goo
 import ./pose { frame_height, frame_width }
 import ./story { Frame }
@@ -27,6 +28,7 @@ pub fn draw(act: Act, frame: Frame, garden: Garden?) -> Canvas {
   }
 
   finish_hug(edit picture, act, frame)
+  picture.stamp(flourish.draw(act, frame), 0, 0)
   picture
 }
 
