@@ -33,7 +33,7 @@ test "each foot is drawn on, over or under the surface, as the pool says" (
   }
 }
 
-test "their hands stay joined all through the pull" (seed: Int, sinker: Build) {
+fn expect_joined_hands(seed: Int, sinker: Build) {
   act = Act(vegetable.grow_pair(seed), sinker)
   leading = if act.heading > 0 { 1 } else { 0 }
   for frame in story.grip_frame..=story.pop_frame {
@@ -42,6 +42,12 @@ test "their hands stay joined all through the pull" (seed: Int, sinker: Build) {
     expect (held - helping).length() < 1
   }
 }
+
+test "their hands stay joined all through the pull" (seed: Int, sinker: Build) {
+  expect_joined_hands(seed, sinker)
+}
+
+test "a pea shoot keeps hold of a carrot that rises above it" { expect_joined_hands(10, :stout) }
 
 test "nobody jumps from one frame to the next" (seed: Int, sinker: Build, role: Role) {
   act = Act(vegetable.grow_pair(seed), sinker)
@@ -55,4 +61,12 @@ test "nobody jumps from one frame to the next" (seed: Int, sinker: Build, role: 
 // With this seed, a rescuer that stood upright couldn't get its hand down to the straggler's.
 test "a tall rescuer bends its knees" {
   expect Act(vegetable.grow_pair(21887), :stout).spacing.crouch > 0
+}
+
+test "the rescuer's belly never touches the pool" (seed: Int, sinker: Build) {
+  act = Act(vegetable.grow_pair(seed), sinker)
+  for frame in 0..story.act_frames {
+    trunk = act.pose(:rescuer, frame).stance.trunk
+    expect trunk.top + trunk.height < pose.surface
+  }
 }

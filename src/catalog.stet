@@ -3,7 +3,7 @@ import ./canvas { Color }
 
 // Each pair has one of each build. Sizes are in pixels.
 pub table Build | shortest_leg: Int | longest_leg: Int | arm: Int | pixels_per_gram: Int {
-  stout         | 11                | 13               | 14       | 6
+  stout         | 12                | 14               | 14       | 6
   slight        | 13                | 18               | 13       | 12
 }
 

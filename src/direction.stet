@@ -27,6 +27,7 @@ pub data Cue {
   lean: F64,    // in pixels to the right for each pixel up
   crouch: F64,
   droop: F64,  // of the leaves, from 0 to 1
+  toss: F64,   // of the leaves to the right, to keep them out of a friend's face
   mood: Mood,
   gesture: Gesture,
 }
@@ -71,15 +72,16 @@ fn place(role: Role, spacing: Spacing, time: F64) -> F64 {
   hugging = spacing.hug / 2
   helping = rear_x + spacing.reach
   match role {
-    :straggler => ease([(145, rear_x), (164, -hugging), (194, -hugging), (215, rear_x)], time)
+    :straggler => ease([(145, rear_x), (165, -hugging), (194, -hugging), (215, rear_x)], time)
     :rescuer => ease(
       [
         (25, -rear_x),
-        (48, 38),
-        (73, 38),
+        (48, 33),
+        (73, 33),
         (94, helping),
         (145, helping),
-        (164, hugging),
+        (156, helping + 8),
+        (166, hugging),
         (194, hugging),
         (215, -rear_x),
       ],
@@ -98,8 +100,8 @@ table straggler_acting(frame: Int) -> (Mood, Gesture) {
   90..=121  => (:anxious, :grope)
   122..=143 => (:straining, :hold)
   144..=149 => (:alarmed, :hold)
-  150..=161 => (:delighted, :hold)
-  162..=194 => (:blissful, :embrace)
+  150..=163 => (:delighted, :hold)
+  164..=194 => (:blissful, :embrace)
   195..=206 => (:delighted, :pump)
   else      => (:running, :pump)
 }
@@ -112,8 +114,8 @@ table rescuer_acting(frame: Int) -> (Mood, Gesture) {
   74..=87   => (:anxious, :pump)
   88..=121  => (:anxious, :offer)
   122..=145 => (:straining, :hold)
-  146..=161 => (:delighted, :hold)
-  162..=194 => (:blissful, :embrace)
+  146..=163 => (:delighted, :hold)
+  164..=194 => (:blissful, :embrace)
   195..=206 => (:delighted, :pump)
   else      => (:running, :pump)
 }
@@ -123,6 +125,7 @@ pub fn cue(role: Role, spacing: Spacing, frame: Frame) -> Cue {
   moved = place(role, spacing, time + 0.5) - place(role, spacing, time - 0.5)
   speed = moved + camera(time + 0.5) - camera(time - 0.5)
   x = place(role, spacing, time)
+  closeness = ease([(145, 0), (152, 1.7), (160, 1.7), (166, 1.4), (194, 1.4), (204, 0)], time)
   match role {
     :straggler => {
       (mood, gesture) = straggler_acting(frame)
@@ -134,6 +137,7 @@ pub fn cue(role: Role, spacing: Spacing, frame: Frame) -> Cue {
         lean: lean + speed * 0.03,
         crouch: 0,
         droop: ease([(52, 0), (88, 1), (121, 1), (146, 0)], time),
+        toss: -closeness,
         mood,
         gesture,
       }
@@ -160,6 +164,7 @@ pub fn cue(role: Role, spacing: Spacing, frame: Frame) -> Cue {
         lean: lean + speed * 0.03,
         crouch: ease([(86, 0), (95, spacing.crouch), (130, spacing.crouch), (144, 0)], time),
         droop: 0,
+        toss: closeness,
         mood,
         gesture,
       }
@@ -170,5 +175,12 @@ pub fn cue(role: Role, spacing: Spacing, frame: Frame) -> Cue {
 // Returns the cue for an act that begins by running this way.
 pub fn Cue.heading(self, heading: Int) -> Cue {
   sign = F64(heading)
-  Cue { ..self, x: @x * sign, speed: @speed * sign, facing: @facing * heading, lean: @lean * sign }
+  Cue {
+    ..self,
+    x: @x * sign,
+    speed: @speed * sign,
+    facing: @facing * heading,
+    lean: @lean * sign,
+    toss: @toss * sign,
+  }
 }

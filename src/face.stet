@@ -26,7 +26,7 @@ table eye(build: Build, mood: Mood) -> Str {
   :slight | :alarmed               => "... ooo ooo o#o ooo ooo"
   :slight | :anxious               => "..# ##. ooo o## o## ooo"
   :slight | :straining             => "... ... #.. .## #.. ..."
-  :slight | :delighted             => "... ... ooo #o# ### o#o"
+  :slight | :delighted             => "... ... ooo o## o## o##"
   :slight | :carefree or :blissful => "... ... ... .#. #.# ..."
 }
 
@@ -45,7 +45,7 @@ table mouth(build: Build, mood: Mood) -> Str {
   :slight | :curious                => ". #"
   :slight | :puzzled                => "... ###"
   :slight | :dismayed or :anxious   => ".###. #...#"
-  :slight | :straining              => "#ooo# .###."
+  :slight | :straining              => ".###. .#o#."
 }
 
 // Returns the face alone, on a picture that's the size of the body. It never overhangs the body.
@@ -56,7 +56,7 @@ pub fn draw(runner: Vegetable, mood: Mood, facing: Int) -> Canvas {
   top = runner.face_row - 2
   left = sprite(eye(build, mood), inks)
   is_gazing = mood is :running | :curious | :puzzled
-  gap = face.width / 14
+  gap = face.width / 15
   lips = sprite(mouth(build, mood), inks)
   chin = top + left.height
   blush = canvas.mix(runner.inks.skin, 0xff5f7e, if mood is :blissful { 75 } else { 45 })

@@ -1,5 +1,5 @@
 // Draws one posed vegetable, as far down as the surface of the pool.
-import ./canvas { Canvas, mix, pixel, point, sprite, white }
+import ./canvas { Canvas, Point, mix, pixel, point, sprite, white }
 import ./face { ink }
 import ./foliage
 import ./pose { Limb, Pose, Stance, frame_height, frame_width, surface }
@@ -23,11 +23,10 @@ fn draw_limb(edit layer: Canvas, runner: Vegetable, limb: Limb) {
   layer.line(limb.joint, limb.tip, ink, thickness)
 }
 
-fn draw_leg(edit layer: Canvas, runner: Vegetable, leg: Limb, facing: Int) {
+fn draw_boot(edit layer: Canvas, runner: Vegetable, sole: Point, facing: Int) {
   inks = [ink, runner.boot_color, mix(runner.boot_color, white, 45)]
   shoe = sprite(boot(runner.kind.build), inks).facing(facing)
-  draw_limb(edit layer, runner, Limb { ..leg, tip: leg.tip - point(0, 2) })
-  layer.stamp(shoe, pixel(leg.tip.x) - shoe.width / 2, pixel(leg.tip.y) + 1 - shoe.height)
+  layer.stamp(shoe, pixel(sole.x) - shoe.width / 2, pixel(sole.y) + 1 - shoe.height)
 }
 
 pub fn draw_arm(edit layer: Canvas, runner: Vegetable, arm: Limb) {
@@ -60,8 +59,17 @@ pub fn draw(runner: Vegetable, posed: Pose) -> Canvas {
   foliage.draw(edit plant, runner, posed.stance)
   if runner.kind.has_root { draw_root(edit plant, runner, posed.stance) }
   draw_body(edit plant, runner, posed.stance)
-  for leg in posed.legs { draw_leg(edit layer, runner, leg, posed.stance.cue.facing) }
+  for leg in posed.legs {
+    draw_limb(edit layer, runner, Limb { ..leg, tip: leg.tip - point(0, 2) })
+  }
+
   layer.stamp(plant.outlined(ink), 0, 0)
+
+  // A high knee brings the boot up in front of the belly, so the jogging always shows.
+  for leg in posed.legs {
+    draw_boot(edit layer, runner, leg.tip, posed.stance.cue.facing)
+  }
+
   for arm in posed.arms { draw_arm(edit layer, runner, arm) }
   layer.box(0, surface + 1, frame_width, frame_height, none)
   layer

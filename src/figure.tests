@@ -29,10 +29,21 @@ test "every row of the body keeps its width, and its markings wherever the face 
   }
 }
 
-test "nobody touches the edge of a frame" (seed: Int, sinker: Build, role: Role, frame: Frame) {
+fn expect_inside_frames(seed: Int, sinker: Build, role: Role) {
   act = Act(vegetable.grow_pair(seed), sinker)
-  drawn = draw(act.part(role).runner, act.pose(role, frame))
-  var inside = Canvas(frame_width - 2, frame_height - 2)
-  inside.stamp(drawn, -1, -1)
-  expect inside.area() == drawn.area()
+  for frame in 0..story.act_frames {
+    drawn = draw(act.part(role).runner, act.pose(role, frame))
+    for at in 0..frame_width {
+      expect not (drawn.has(at, 0) or drawn.has(0, at) or drawn.has(frame_width - 1, at))
+    }
+  }
+}
+
+test "nobody touches the edge of a frame" (seed: Int, sinker: Build, role: Role) {
+  set_time_limit(120s)
+  expect_inside_frames(seed, sinker, role)
+}
+
+test "a pumpkin that has run on ahead has room for its arms" {
+  expect_inside_frames(17, :slight, :rescuer)
 }

@@ -11,7 +11,7 @@ import ./vegetable { Vegetable }
 
 const open_wings = ".##...##. #oo#.#oo# #o+o#o+o# .#oo#oo#. .#o#.#o#. ..#...#.."
 const shut_wings = "...#.#... ..#o#o#.. ..#+#+#.. ..#o#o#.. ...###... ....#...."
-const exclamation = "#### #oo# #oo# #oo# #oo# #### #oo# ####"
+const exclamation = ".###. #ooo# #ooo# #ooo# .#o#. .#o#. ..#.. .###. .#o#. .###."
 const question = ".####. #oooo# ####o# .#oo#. .#o#.. .###.. .#o#.. .###.."
 const bead = ".#. #o# #+# .#."
 const small_heart = ".#.#. #+#o# #ooo# .#o#. ..#.."
@@ -61,7 +61,7 @@ pub fn draw(act: Act, frame: Frame) -> Canvas {
   hearts(edit layer, frame)
   for part in [act.straggler, act.rescuer] {
     stance = act.pose(part.role, frame).stance
-    overhead = stance.trunk.row(0) + point(-F64(act.heading * 17), -14)
+    overhead = stance.trunk.row(0) + point(-F64(act.heading * 17), -19)
     match (part.role, stance.cue.mood) {
       (:rescuer, :puzzled) => put(edit layer, sprite(question, [ink, white]), overhead)
       (:rescuer, :alarmed) => put(edit layer, sprite(exclamation, [ink, yellow]), overhead)

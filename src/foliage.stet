@@ -24,14 +24,17 @@ fn spine(runner: Vegetable, stance: Stance, leaf: Leaf, index: Int) -> List<Poin
   }
 
   beat = tau * F64(frame % period) / F64(period) + F64(index) * 0.9
-  wind = -cue.speed * if runner.kind.build is :slight { 0.36 } else { 0.2 }
+
+  // However hard the wind blows, it only lays the leaves flat.
+  wind = ((cue.toss * 2 - cue.speed) / 2.2).tanh()
+    * if runner.kind.build is :slight { 1.25 } else { 0.65 }
   flutter = if is_stuck { 0.1 } else { 0.22 + 0.2 * wind.abs() }
   wilt = cue.droop * 2.1 * if leaf.angle < 0 { -1.0 } else { 1.0 }
   var at = trunk.row(1) + point(leaf.angle * 2.5, 0), points = List<Point>()
   for step in 0..leaf.length {
     along = F64(step) / F64(leaf.length)
     angle = leaf.angle * (1 + 0.5 * along) * (1 - 0.3 * wind.abs())
-      + wind * (0.55 + along)
+      + wind * (0.7 + 0.6 * along)
       + wilt * along
       + flutter * along * (beat - 3 * along).sin()
     points.push(at)

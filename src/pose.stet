@@ -87,7 +87,7 @@ fn sweep(runner: Vegetable, gait: Gait, phase: Int, speed: F64) -> F64 {
 fn place_leg(runner: Vegetable, stance: Stance, side: Side) -> Limb {
   Stance { cue, frame, feet, trunk } = stance
   gait = runner.gait()
-  apart = F64(outward(side) * max(runner.half_width(runner.hip_row()) / 2, 2))
+  apart = F64(outward(side) * (runner.body.width / 6))
   hip = trunk.row(runner.hip_row()) + point(apart, 0)
   phase = gait.phase(story.stride_frame(gait, side, frame))
   across = F64(trunk.x) + apart + sweep(runner, gait, phase, cue.speed)
@@ -123,11 +123,12 @@ fn place_arm(
     (:ponder, true) => trunk.row(runner.face_row + 10) + point(out * 4, 0)
     (:ponder | :dangle, _) => root + point(out * 6, F64(length) - 4)
     (:throw_up, _) | (:grope, false) => root + point(out * (6 + 1.5 * wave), 4 - F64(length))
-    (:offer, true) => meeting + point(0, -3)
-    (:grope, true) => root.mix(meeting, 0.66 + 0.14 * wave) + point(out * 2, 1)
+    (:offer, true) => meeting + point(-out, -4)
+    (:grope, true) => root.mix(meeting, 0.8 + 0.12 * wave) + point(0, -1)
     (:hold, true) => meeting
     (:offer | :hold, false) => root + point(out * 10, 2 * swing - 6)
-    (:embrace, true) => other.trunk.row(friend.face_row + 11) + point(out * 3, 0)
+    (:embrace, true) =>
+      other.trunk.row(min(friend.face_row + 15, friend.hip_row())) + point(out * 7, 0)
     (:pump | :embrace, _) => root + point(out * (7.5 + 1.5 * swing), 1 - 4.5 * swing)
   }
 
@@ -157,9 +158,13 @@ pub fn spacing(straggler: Vegetable, rescuer: Vegetable) -> direction.Spacing {
   floating = straggler.shoulder_height() - straggler.load.floats_at / pool.depth_per_pixel
   upright_drop = rescuer.shoulder_height() + highest_bounce - floating
 
-  // A tall rescuer has to jog with bent knees to get its hand down far enough.
-  crouch = max(upright_drop - arms * 4 / 5, 0)
-  drop = upright_drop - crouch
+  // A tall rescuer has to jog with bent knees to get its hand down far enough, but not so bent
+  // that its belly touches the pool.
+  crouch = min(max(upright_drop - arms * 4 / 5, 0), vegetable.stance(rescuer.leg) - 7)
+
+  // By the end of the pull, a tall straggler is well above a short rescuer.
+  rise = straggler.shoulder_height() - rescuer.shoulder_height() + 2 * highest_bounce
+  drop = max(upright_drop - crouch, rise)
   shoulders = [straggler, rescuer].sum(runner => runner.half_width(runner.shoulder_row))
   direction.Spacing {
     reach: F64(shoulders + (arms * arms - drop * drop).isqrt() - 2),

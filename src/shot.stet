@@ -27,17 +27,19 @@ pub fn draw(act: Act, frame: Frame, garden: Garden?) -> Canvas {
     goo.draw_lip(edit picture, drawn, posed)
   }
 
-  finish_hug(edit picture, act, frame)
+  reach_across(edit picture, act, frame)
   picture.stamp(flourish.draw(act, frame), 0, 0)
   picture
 }
 
-// In a hug, the stout one's arm comes around the front.
-fn finish_hug(edit picture: Canvas, act: Act, frame: Frame) {
+// Whenever the stout one holds out a hand, that comes in front of its friend's leaves.
+fn reach_across(edit picture: Canvas, act: Act, frame: Frame) {
   stout = act.part(act.role_of(:stout))
   posed = act.pose(stout.role, frame)
   cue = posed.stance.cue
-  if cue.gesture is :embrace {
-    figure.draw_arm(edit picture, stout.runner, posed.arms[if cue.facing > 0 { 1 } else { 0 }])
+  if cue.gesture is :offer | :grope | :hold {
+    var layer = Canvas(frame_width, pose.surface)
+    figure.draw_arm(edit layer, stout.runner, posed.arms[if cue.facing > 0 { 1 } else { 0 }])
+    picture.stamp(layer, 0, 0)
   }
 }

@@ -21,7 +21,8 @@ pub fn paint(edit rng: Rng, kind: Kind, inks: Inks) -> Canvas {
     down = (F64(y) + 0.5) / F64(shape.height)
     for x in -half..=half {
       across = F64(x) / (F64(half) + 0.5)
-      is_marked = has_mark(kind.marking, across, down, x, y, grain) or is_freckled(edit rng, kind)
+      is_marked = has_mark(kind.marking, across, down, x, y, grain)
+        or is_freckled(edit rng, kind, across, down)
       color = if is_marked { inks.marks } else { inks.skin }
       body.set(shape.width / 2 + x, y, shaded(color, 2 * F64(x) / F64(shape.width), across, down))
     }
@@ -57,7 +58,7 @@ fn has_mark(marking: Marking, across: F64, down: F64, x: Int, y: Int, grain: F64
       is_on_line and (down < 0.24 or down > 0.72 or across.abs() > 0.6)
     }
     :ribs => {
-      is_on_line = [0, 0.47 + grain * 0.05, 0.8].any(line => (across.abs() - line).abs() < 0.035)
+      is_on_line = [0, 0.47 + grain * 0.05, 0.8].any(line => (across.abs() - line).abs() < 0.04)
       is_on_line and (down < 0.24 or down > 0.72 or across.abs() > 0.6)
     }
     :creases => {
@@ -69,13 +70,15 @@ fn has_mark(marking: Marking, across: F64, down: F64, x: Int, y: Int, grain: F64
   }
 }
 
-fn is_freckled(edit rng: Rng, kind: Kind) -> Bool {
+// Freckles keep off the face, where they'd be mistaken for features.
+fn is_freckled(edit rng: Rng, kind: Kind, across: F64, down: F64) -> Bool {
+  if across.abs() < 0.75 and 0.16 < down < 0.68 { return false }
   share = if kind.marking is not :speckles {
     0.008
   } else if kind.build is :stout {
-    0.04
+    0.06
   } else {
-    0.11
+    0.18
   }
 
   rng.chance(share)

@@ -36,7 +36,7 @@ const set_down_frame = 47
 pub const grip_frame = 122
 pub const pop_frame = 144
 const heave_frames = 7
-const flight_height = 13
+const flight_height = 18
 
 // The straggler comes down from the flight on a footfall, and so is running when it lands.
 pub fn landing_frame(gait: Gait) -> Frame { 164 / gait.cadence.step * gait.cadence.step }
@@ -74,7 +74,7 @@ fn script(gait: Gait, load: Load, role: Role, side: Side, frame: Frame) -> Move 
 fn heave(load: Load, pulled: Size) -> Move {
   if pulled % heave_frames >= 4 { return :press }
   progress = pulled / heave_frames * 4 + pulled % heave_frames + 1
-  :haul(load.floats_at * (15 - progress) / 15)
+  :haul(load.floats_at * (14 - progress) / 14)
 }
 
 // Returns what has become of one foot in each frame of an act.

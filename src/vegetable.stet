@@ -82,8 +82,8 @@ fn sprout(edit rng: Rng, kind: Kind) -> List<Leaf> {
     :blades => (rng.between(3, 4), 0.62, 19)
     :spears => (rng.between(3, 4), 0.36, 19)
     :fronds => (3, 0.6, 18)
-    :vine => (3, 0.7, 18)
-    :sprig => (2, 0.6, 14)
+    :vine => (3, 0.75, 20)
+    :sprig => (2, 0.6, 17)
   }
 
   var leaves = List<Leaf>()
