@@ -1,10 +1,12 @@
 // Grows two vegetables from a seed, and saves their pictures in a folder.
 import cli
 import io
+import ./act { Act }
 import ./backdrop { Garden }
 import ./catalog { Build }
 import ./sheet
-import ./vegetable { Pair, Vegetable }
+import ./sowing
+import ./vegetable { Pair }
 
 // Grows two little vegetables, and runs them over a pool of cornstarch.
 data Options {
@@ -15,9 +17,10 @@ data Options {
 
 Options is cli.Cli { seed as "SEED", folder as "FOLDER" }
 
-fn introduce(runner: Vegetable) -> Text {
-  gait = runner.gait()
-  "{runner.variety}, a {runner.load.weight} g {runner.kind.title()}, {gait.cadence.verb} along"
+fn introduce(pair: Pair, build: Build) -> Text {
+  runner = pair.of(build)
+  name = "{runner.variety} ({runner.kind.title()}, {runner.load.weight} g)"
+  "{name} {runner.gait().cadence.verb} along. Sow {sowing.depth(Act(pair, build))} mm deep."
 }
 
 fn save(pair: Pair, garden: Garden?, folder: Path) {
@@ -31,6 +34,6 @@ fn main() -> u8 {
   pair = vegetable.grow_pair(options.seed)
   garden = if options.cutout { none } else { backdrop.plant(options.seed) }
   save(pair, garden, options.folder.path()) catch e { return io.report(1, "seedlings: {e}") }
-  for build in Build.all { Console.print("{introduce(pair.of(build))}.") }
+  for build in Build.all { Console.print(introduce(pair, build)) }
   0
 }
