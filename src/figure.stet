@@ -1,10 +1,11 @@
-// Draws one posed vegetable, as far down as the surface of the pool.
+// Draws one posed vegetable.
 import ./canvas { Canvas, Point, mix, pixel, point, sprite, white }
 import ./face { ink }
 import ./foliage
 import ./pose { Limb, Pose, Stance, frame_height, frame_width, surface }
 import ./vegetable { Vegetable }
 import ./catalog
+import ./pool
 
 // A boot points to the right, and its ankle is over its middle column.
 table boot(build: catalog.Build) -> Str {
@@ -53,9 +54,20 @@ fn draw_body(edit layer: Canvas, runner: Vegetable, stance: Stance) {
   }
 }
 
-// Returns a picture the size of a frame, which is clear apart from this vegetable.
+// Returns a picture the size of a frame, which is clear apart from what shows of this vegetable.
 pub fn draw(runner: Vegetable, posed: Pose) -> Canvas {
-  var plant = Canvas(frame_width, frame_height), layer = Canvas(frame_width, frame_height)
+  var layer = draw_on(runner, posed, frame_height)
+  layer.box(0, surface + 1, frame_width, frame_height, none)
+  layer
+}
+
+// Returns a taller picture, which also has the part that's under the surface.
+pub fn draw_whole(runner: Vegetable, posed: Pose) -> Canvas {
+  draw_on(runner, posed, frame_height + runner.load.floats_at / pool.depth_per_pixel)
+}
+
+fn draw_on(runner: Vegetable, posed: Pose, height: Size) -> Canvas {
+  var plant = Canvas(frame_width, height), layer = Canvas(frame_width, height)
   foliage.draw(edit plant, runner, posed.stance)
   if runner.kind.has_root { draw_root(edit plant, runner, posed.stance) }
   draw_body(edit plant, runner, posed.stance)
@@ -71,6 +83,5 @@ pub fn draw(runner: Vegetable, posed: Pose) -> Canvas {
   }
 
   for arm in posed.arms { draw_arm(edit layer, runner, arm) }
-  layer.box(0, surface + 1, frame_width, frame_height, none)
   layer
 }

@@ -2,8 +2,9 @@
 import cli
 import io
 import ./act { Act }
-import ./backdrop { Garden }
+import ./backdrop
 import ./catalog { Build }
+import ./packet
 import ./sheet
 import ./sowing
 import ./vegetable { Pair }
@@ -23,17 +24,19 @@ fn introduce(pair: Pair, build: Build) -> Text {
   "{name} {runner.gait().cadence.verb} along. Sow {sowing.depth(Act(pair, build))} mm deep."
 }
 
-fn save(pair: Pair, garden: Garden?, folder: Path) {
+fn save(options: Options, pair: Pair) {
+  folder = options.folder.path()
+  garden = if options.cutout { none } else { backdrop.plant(options.seed) }
   io.make_folders(folder)
   io.save("{folder}/sheet.ppm", sheet.draw(pair, garden).ppm())
   io.save("{folder}/sheet.json", sheet.atlas(pair))
+  io.save("{folder}/packet.ppm", packet.draw(options.seed, pair).ppm())
 }
 
 fn main() -> u8 {
   options = cli.read<Options>("seedlings") catch e { return cli.report(e) }
   pair = vegetable.grow_pair(options.seed)
-  garden = if options.cutout { none } else { backdrop.plant(options.seed) }
-  save(pair, garden, options.folder.path()) catch e { return io.report(1, "seedlings: {e}") }
+  save(options, pair) catch e { return io.report(1, "seedlings: {e}") }
   for build in Build.all { Console.print(introduce(pair, build)) }
   0
 }

@@ -12,6 +12,8 @@ test "it saves the pictures, and introduces both companions" with scenarios {
     expect ran.exit_code == 0 and ran.stdout.lines().size == 2
     expect read_file_bytes("new/pair/sheet.ppm") is some(file)
       and file.starts_with("P6\n3072 1728\n")
+    expect read_file_bytes("new/pair/packet.ppm") is some(front)
+      and front.starts_with("P6\n900 1308\n")
     expect read_file("new/pair/sheet.json") == sheet.atlas(vegetable.grow_pair(7))
   })
 }
