@@ -4,7 +4,7 @@ import ./canvas { Color }
 // Each pair has one of each build. Sizes are in pixels.
 pub table Build | shortest_leg: Int | longest_leg: Int | arm: Int | pixels_per_gram: Int {
   stout         | 12                | 14               | 14       | 6
-  slight        | 13                | 18               | 13       | 12
+  slight        | 15                | 18               | 13       | 14
 }
 
 pub fn Build.other(self) -> Build {

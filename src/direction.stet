@@ -41,7 +41,6 @@ pub const running_speed = 3.0
 // middle.
 pub const rear_x = -26.0
 
-pub const alarm_frame = 62
 const turn_frame = 67
 
 // Returns a value that eases from each (frame, value) key to the next, and is still outside them.
