@@ -62,10 +62,10 @@ pub fn Gait.move_at(self, frame: Size) -> Move {
   :lift((@lift * (swing + swung)).ceil_div(2 * swing))
 }
 
-// Whether a foot is where running has left it, after its move in this frame.
+// Whether a foot is where running would leave it after its move in this frame, or else higher.
 pub spec fn is_in_step(foot: Foot, gait: Gait, frame: Size) -> Bool {
   match gait.move_at(frame) {
-    :lift(height) => foot == :aloft(height)
+    :lift(height) => foot is :aloft(raised) and raised >= height
     else => foot is :firm(left) and left >= gait.cadence.contact - 1 - gait.phase(frame)
   }
 }

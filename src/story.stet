@@ -81,9 +81,12 @@ fn heave(load: Load, pulled: Size) -> Move {
 pub fn footsteps(load: Load, leg: gait.LegLength, role: Role, side: Side) -> List<Foot> {
   claim result.size == act_frames + 1
 
-  // The rescuer never sinks at all. The straggler stays up until it stops.
+  // The rescuer never sinks at all. The straggler stays up until it stops, and again from the
+  // moment that it's pulled free, right through the hug.
   claim every frame in 0..result.size {
-    if role is :rescuer or frame < stop_frame { result[frame] is not :sunk(_) }
+    if role is :rescuer or frame < stop_frame or frame >= pop_frame {
+      result[frame] is not :sunk(_)
+    }
   }
 
   gait = solve(load.weight, leg)
@@ -91,15 +94,20 @@ pub fn footsteps(load: Load, leg: gait.LegLength, role: Role, side: Side) -> Lis
   for frame in 0..act_frames + 1 {
     invariant steps.size == frame
     invariant if frame == 0 { foot == :aloft(gait.lift) }
-    invariant if frame > 0 and (role is :rescuer or frame <= stop_frame) {
+    invariant if role is :straggler and pop_frame < frame <= landing_frame(gait) {
+      foot is :aloft(_)
+    }
+
+    invariant if frame > 0
+        and (role is :rescuer or frame <= stop_frame or frame >= landing_frame(gait)) {
       is_in_step(foot, gait, stride_frame(gait, side, frame - 1))
     }
 
     invariant every past in 0..steps.size {
-      if role is :rescuer or past < stop_frame { steps[past] is not :sunk(_) }
+      if role is :rescuer or past < stop_frame or past >= pop_frame { steps[past] is not :sunk(_) }
     }
 
-    if frame > 0 and (role is :rescuer or frame < stop_frame) {
+    if frame > 0 and (role is :rescuer or frame < stop_frame or frame >= landing_frame(gait)) {
       proof running_stays_up(
         foot,
         gait,
