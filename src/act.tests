@@ -70,3 +70,19 @@ test "the rescuer's belly never touches the pool" (seed: Int, sinker: Build) {
     expect trunk.top + trunk.height < pose.surface
   }
 }
+
+test "a planted foot doesn't slide over the pool while running" (
+  seed: Int,
+  sinker: Build,
+  role: Role,
+) {
+  act = Act(vegetable.grow_pair(seed), sinker)
+  for side, steps in act.part(role).steps {
+    for frame in 0..story.scene_frames {
+      if steps[frame] is not :firm(_) or steps[frame + 1] is not :firm(_) { continue }
+      before = act.pose(role, frame).legs[side].tip.x + F64(act.camera(frame))
+      after = act.pose(role, frame + 1).legs[side].tip.x + F64(act.camera(frame + 1))
+      expect after.is_near(before, 0.5)
+    }
+  }
+}
