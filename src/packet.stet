@@ -37,8 +37,8 @@ const seedsmen: [Str; 4] = [
   "Oobleck & Sons",
 ]
 
-fn center(edit page: Canvas, item: Canvas, top: Int) {
-  require item.width <= page.width - 2 * margin
+fn center(edit page: Canvas, item: Canvas, top: Int, clearance: Int = margin) {
+  require item.width <= page.width - 2 * clearance
 
   page.stamp(item, (page.width - item.width) / 2, top)
 }
@@ -108,8 +108,7 @@ fn sowing_panel(act: Act, inks: Inks) -> Canvas {
   var panel = Canvas(120, 86, mix(cream, inks.wash, 35))
   panel.stamp(cross_section(act, inks), 1, 13)
   panel.box(0, 0, panel.width, 13, inks.dark)
-  name = lettering.line(act.straggler.runner.variety, cream)
-  panel.stamp(name, (panel.width - name.width) / 2, 3)
+  center(edit panel, lettering.line(act.straggler.runner.variety, cream), 3, clearance: 2)
   for (item, top) in [
     (lettering.line("Sow", inks.dark), 23),
     (lettering.headline("{sowing.depth(act)}", inks.bright, inks.wash), 36),
