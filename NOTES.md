@@ -14,3 +14,15 @@
 5. Each character keeps its proportions and markings in every frame.
 6. Frames sit on an even grid, and nobody is cut off by the edge of a frame.
 7. The packet's sowing depths are how far the two really sank on the sheet.
+
+## Other rules
+- The same seed always makes the same files. They replace any of the same names in the folder.
+- A blow is a vegetable's weight times the height that its foot falls from, and a harder one keeps the
+  pool firm for longer. That's why a heavy body can take slow steps and a tiny one can't.
+- One pixel of sinking, measured at the sole, is one millimeter of sowing depth. So a tiny vegetable
+  on long legs may be sown deeper than a heavy one.
+- Both companions are in every frame. The slight one is drawn in front.
+- A body faces the viewer and is never mirrored, so its markings stay on the same side when it turns.
+  It leans by sliding whole rows of pixels.
+- A cutout keeps the shadows, ripples, strings and hearts. The packet is the same either way.
+- The exit code is 2 for a wrong command line, and 1 if a file can't be saved.
