@@ -73,12 +73,12 @@ pub spec fn is_in_step(foot: Foot, gait: Gait, frame: Size) -> Bool {
 // A running foot is still in step one frame later, and so it never sinks.
 pub proof fn running_stays_up(foot: Foot, gait: Gait, load: Load, frame: Size, next: Size) {
   require is_enough(gait, load.weight), is_in_step(foot, gait, frame), next == frame + 1
-  claim is_in_step(foot.after(gait.move_at(next), load), gait, next) by { cases gait.cadence }
+  claim is_in_step(foot.after(gait.move_at(next), load), gait, next)
   claim foot.after(gait.move_at(next), load) is not :sunk(_)
 }
 
 // The footwork repeats exactly after one loop.
 pub proof fn footwork_loops(gait: Gait, frame: Size, later: Size) {
   require later == frame + loop_frames
-  claim gait.move_at(later) == gait.move_at(frame) by { cases gait.cadence }
+  claim gait.move_at(later) == gait.move_at(frame)
 }
