@@ -12,7 +12,8 @@
 3. Whoever keeps running stays on top. The rescuer never stops jogging, and nor does a hug.
 4. Loops join without a jump, and so does each row with the next.
 5. Each character keeps its proportions and markings in every frame.
-6. Frames sit on an even grid, and nobody is cut off by the edge of a frame.
+6. Frames sit on an even grid. The edge of a frame cuts off nobody, and no string, ripple or heart.
+   Only the butterfly crosses it, since it comes and goes over the top.
 7. The packet's sowing depths are how far the two really sank on the sheet.
 
 ## Other rules

@@ -24,7 +24,7 @@ fn put(edit layer: Canvas, mark: Canvas, at: Point) {
 }
 
 // It comes in over the top of the frame, hovers where the straggler is looking, and leaves again.
-fn butterfly(edit layer: Canvas, heading: Int, frame: Frame) {
+pub fn butterfly(edit layer: Canvas, heading: Int, frame: Frame) {
   time = F64(frame)
   across = ease([(24, 30), (37, -6), (46, -9), (64, -58)], time)
   down = ease([(24, -8), (36, 36), (47, 33), (66, -8)], time) + 2 * (tau * time / 6).sin()

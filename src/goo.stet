@@ -4,6 +4,7 @@ import math { pi }
 import ./act { Act }
 import ./backdrop { starch, starch_edge, starch_shade }
 import ./canvas { Canvas, Point, pixel, point, white }
+import ./direction { ease }
 import ./pose { Pose, frame_height, frame_width, surface }
 import ./story { Frame, Role }
 import ./vegetable { Vegetable }
@@ -103,9 +104,14 @@ pub fn strings(act: Act, frame: Frame) -> Canvas {
     - act.camera(frame)
   runner = act.straggler.runner
   flown = F64(max(frame - story.pop_frame, 0))
+
+  // The strings draw together as they stretch. That also keeps them in the frame, since the camera
+  // leaves the hole close to its side.
+  gather = ease([(F64(story.pop_frame), 1), (F64(first_snap), 0.4)], F64(frame))
+  apart = (F64(runner.body.width) * 0.16 + 3) * gather
   for index, anchor in anchors(runner, act.pose(:straggler, frame)) {
     if anchor.y > F64(surface) { continue }
-    base = on_surface(F64(hole) + (F64(index) - 1.5) * (F64(runner.body.width) * 0.16 + 3))
+    base = on_surface(F64(hole) + (F64(index) - 1.5) * apart)
 
     // The rearmost string rides highest, and is the first to go.
     order = if act.heading > 0 { index } else { 3 - index }
