@@ -25,5 +25,6 @@
 - Both companions are in every frame. The slight one is drawn in front.
 - A body faces the viewer and is never mirrored, so its markings stay on the same side when it turns.
   It leans by sliding whole rows of pixels.
+- Hands take four frames to go from one gesture to the next. A face changes, or turns, at once.
 - A cutout keeps the shadows, ripples, strings and hearts. The packet is the same either way.
 - The exit code is 2 for a wrong command line, and 1 if a file can't be saved.

@@ -58,6 +58,15 @@ test "nobody jumps from one frame to the next" (seed: Int, sinker: Build, role: 
   }
 }
 
+// A running hand goes up to 6 pixels in a frame, and a change of gesture adds up to 3 more.
+test "no hand jumps, even from one gesture to the next" (seed: Int, sinker: Build, role: Role) {
+  act = Act(vegetable.grow_pair(seed), sinker)
+  for frame in 0..story.act_frames {
+    after = act.pose(role, frame + 1).arms
+    for side, arm in act.pose(role, frame).arms { expect (after[side].tip - arm.tip).length() <= 9 }
+  }
+}
+
 // With this seed, a rescuer that stood upright couldn't get its hand down to the straggler's.
 test "a tall rescuer bends its knees" {
   expect Act(vegetable.grow_pair(21887), :stout).spacing.crouch > 0

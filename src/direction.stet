@@ -20,6 +20,9 @@ pub type Mood =
 
 pub type Gesture = pump | ponder | dangle | throw_up | offer | grope | hold | embrace
 
+// How far the hands have got, from 0 to 1, on their way from an earlier gesture.
+pub data Change { from: Gesture, progress: F64 }
+
 pub data Cue {
   x: F64,       // in pixels from the middle of the frame
   speed: F64,   // over the pool, in pixels a frame
@@ -30,6 +33,7 @@ pub data Cue {
   toss: F64,   // of the leaves to the right, to keep them out of a friend's face
   mood: Mood,
   gesture: Gesture,
+  change: Change,
 }
 
 // How far apart the two stand, and how low the rescuer has to bend. These depend on their sizes.
@@ -42,6 +46,7 @@ pub const running_speed = 3.0
 pub const rear_x = -26.0
 
 const turn_frame = 67
+const change_frames = 4
 
 // Returns a value that eases from each (frame, value) key to the next, and is still outside them.
 pub fn ease(keys: [(F64, F64)], time: F64) -> F64 {
@@ -119,6 +124,22 @@ table rescuer_acting(frame: Int) -> (Mood, Gesture) {
   else      => (:running, :pump)
 }
 
+fn gesture_at(role: Role, frame: Int) -> Gesture {
+  if role is :straggler { straggler_acting(frame).1 } else { rescuer_acting(frame).1 }
+}
+
+// A new gesture takes a few frames, so that the hands don't jump. The grip is the exception: the
+// hands have all but met by then, and have to be joined when the pull begins.
+fn change_at(role: Role, frame: Frame) -> Change {
+  gesture = gesture_at(role, frame)
+  if gesture is :hold { return Change { from: gesture, progress: 1 } }
+  recent = List.filled_by(change_frames, ago => gesture_at(role, frame - ago))
+  Change {
+    from: recent[change_frames - 1],
+    progress: F64(recent.count(each => each == gesture)) / F64(change_frames),
+  }
+}
+
 pub fn cue(role: Role, spacing: Spacing, frame: Frame) -> Cue {
   time = F64(frame)
   moved = place(role, spacing, time + 0.5) - place(role, spacing, time - 0.5)
@@ -139,6 +160,7 @@ pub fn cue(role: Role, spacing: Spacing, frame: Frame) -> Cue {
         toss: -closeness,
         mood,
         gesture,
+        change: change_at(role, frame),
       }
     }
     :rescuer => {
@@ -166,6 +188,7 @@ pub fn cue(role: Role, spacing: Spacing, frame: Frame) -> Cue {
         toss: closeness,
         mood,
         gesture,
+        change: change_at(role, frame),
       }
     }
   }

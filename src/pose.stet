@@ -1,7 +1,7 @@
 // Turns a stage direction and the state of the feet into the position of every joint.
 import math { tau }
 import ./canvas { Point, pixel, point }
-import ./direction { Cue }
+import ./direction { Cue, Gesture }
 import ./gait { Cadence, Gait }
 import ./pool { Foot }
 import ./story { Frame, Side }
@@ -100,13 +100,15 @@ fn shoulder(runner: Vegetable, trunk: Trunk, sideways: Int) -> Point {
   trunk.row(row) + point(F64(sideways * runner.half_width(row)), 0)
 }
 
-fn place_arm(
+// Returns where a gesture would have one of the hands.
+fn aim(
+  gesture: Gesture,
   runner: Vegetable,
   stance: Stance,
   friend: Vegetable,
   other: Stance,
   side: Side,
-) -> Limb {
+) -> Point {
   Stance { cue, frame, trunk, .. } = stance
   gait = runner.gait()
   length = runner.kind.build.arm
@@ -119,7 +121,7 @@ fn place_arm(
   // Joined hands meet between the two shoulders.
   share = F64(length) / F64(length + friend.kind.build.arm)
   meeting = root.mix(shoulder(friend, other.trunk, -cue.facing), share)
-  target = match (cue.gesture, is_leading) {
+  match (gesture, is_leading) {
     (:ponder, true) => trunk.row(runner.face_row + 10) + point(out * 4, 0)
     (:ponder | :dangle, _) => root + point(out * 6, F64(length) - 4)
     (:throw_up, _) | (:grope, false) => root + point(out * (6 + 1.5 * wave), 4 - F64(length))
@@ -131,13 +133,24 @@ fn place_arm(
       other.trunk.row(min(friend.face_row + 15, friend.hip_row())) + point(out * 7, 0)
     (:pump | :embrace, _) => root + point(out * (7.5 + 1.5 * swing), 1 - 4.5 * swing)
   }
+}
 
-  limb(
-    root,
-    target,
-    length,
-    if cue.gesture is :ponder | :dangle { outward(side) } else { -outward(side) },
-  )
+fn place_arm(
+  runner: Vegetable,
+  stance: Stance,
+  friend: Vegetable,
+  other: Stance,
+  side: Side,
+) -> Limb {
+  cue = stance.cue
+  root = shoulder(runner, stance.trunk, outward(side))
+  length = runner.kind.build.arm
+  bend = if cue.gesture is :ponder | :dangle { outward(side) } else { -outward(side) }
+
+  // The hand sets out from where it had got to, which may be short of what it was reaching for.
+  from = limb(root, aim(cue.change.from, runner, stance, friend, other, side), length, bend).tip
+  to = aim(cue.gesture, runner, stance, friend, other, side)
+  limb(root, from.mix(to, cue.change.progress), length, bend)
 }
 
 pub fn pose(runner: Vegetable, stance: Stance, friend: Vegetable, other: Stance) -> Pose {
