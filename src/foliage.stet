@@ -9,7 +9,7 @@ const pale_green: Color = 0xe6f59a
 
 // Returns a point for each pixel of the leaf's length. Wind and wilting bend it, but never stretch
 // it.
-fn spine(runner: Vegetable, stance: Stance, leaf: Leaf, index: Int) -> List<Point> {
+pub fn spine(runner: Vegetable, stance: Stance, leaf: Leaf, index: Int) -> List<Point> {
   Stance { cue, frame, feet, trunk } = stance
   is_stuck = feet.any(foot => foot is :sunk(_))
 
