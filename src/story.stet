@@ -1,6 +1,8 @@
 // The story, as told by the feet. The script says only what each foot tries to do, and the pool
 // decides what becomes of it.
-import ./gait { Gait, is_in_step, running_stays_up, solve }
+part proofs/story
+
+import ./gait { Gait, highest_lift, is_enough, is_in_step, running_stays_up, solve }
 import ./pool { Foot, Load, Move }
 
 // An act has these scenes in this order, and each is a row of the sheet.
@@ -70,15 +72,31 @@ fn script(gait: Gait, load: Load, role: Role, side: Side, frame: Frame) -> Move 
   :lift(altitude(gait, frame) + if running is :lift(height) { height } else { 1 })
 }
 
-// The pull comes in heaves, and the pool takes a little back between them.
+// The pull comes in heaves, and the pool takes a little back between them. No heave frees the foot.
 fn heave(load: Load, pulled: Size) -> Move {
   if pulled % heave_frames >= 4 { return :press }
   progress = pulled / heave_frames * 4 + pulled % heave_frames + 1
-  :haul(load.floats_at * (14 - progress) / 14)
+  :haul(max(load.floats_at * (14 - progress) / 14, 1))
 }
+
+// The rescuer runs all through an act, and the straggler until it stops and again once it lands.
+spec fn is_running(gait: Gait, role: Role, frame: Frame) -> Bool {
+  role is :rescuer or frame < stop_frame or frame >= landing_frame(gait)
+}
+
+// A running foot is on the surface for the first frames of each stride, and in the air for the
+// rest.
+spec fn keeps_time(foot: Foot, cadence: gait.Cadence, side: Side, frame: Frame) -> Bool {
+  is_down = (frame + side * cadence.step) % (2 * cadence.step) < cadence.contact
+  if is_down { foot is :firm(_) } else { foot is :aloft(_) }
+}
+
+// However hard they landed, both of the straggler's feet have gone in by this frame.
+const stuck_frame = set_down_frame + pool.longest_firmness
 
 // Returns what has become of one foot in each frame of an act.
 pub fn footsteps(load: Load, leg: gait.LegLength, role: Role, side: Side) -> List<Foot> {
+  claim never panics
   claim result.size == act_frames + 1
 
   // The rescuer never sinks at all. The straggler stays up until it stops, and again from the
@@ -89,34 +107,35 @@ pub fn footsteps(load: Load, leg: gait.LegLength, role: Role, side: Side) -> Lis
     }
   }
 
+  // Whoever is running keeps striking the pool, in time with its own gait.
+  claim every frame in 0..result.size {
+    if is_running(solve(load.weight, leg), role, frame) {
+      keeps_time(result[frame], solve(load.weight, leg).cadence, side, frame)
+    }
+  }
+
+  // The straggler does sink, and stays in until it's pulled free. While it waits, it floats.
+  claim if role is :straggler {
+    every frame in stuck_frame..pop_frame { result[frame] is :sunk(_) }
+  }
+
+  claim if role is :straggler {
+    every frame in Scene.reach.start()..grip_frame { result[frame].depth() == load.floats_at }
+  }
+
+  claim every foot in result { foot.depth() <= load.floats_at }
+
   gait = solve(load.weight, leg)
   var foot = Foot.aloft(gait.lift), steps = List<Foot>()
   for frame in 0..act_frames + 1 {
     invariant steps.size == frame
-    invariant if frame == 0 { foot == :aloft(gait.lift) }
-    invariant if role is :straggler and pop_frame < frame <= landing_frame(gait) {
-      foot is :aloft(_)
-    }
-
-    invariant if frame > 0
-        and (role is :rescuer or frame <= stop_frame or frame >= landing_frame(gait)) {
-      is_in_step(foot, gait, stride_frame(gait, side, frame - 1))
-    }
-
+    invariant foot == if frame == 0 { :aloft(gait.lift) } else { steps[frame - 1] }
     invariant every past in 0..steps.size {
-      if role is :rescuer or past < stop_frame or past >= pop_frame { steps[past] is not :sunk(_) }
+      is_on_script(steps[past], gait, load, role, side, past)
+        and steps[past].depth() <= load.floats_at
     }
 
-    if frame > 0 and (role is :rescuer or frame < stop_frame or frame >= landing_frame(gait)) {
-      proof running_stays_up(
-        foot,
-        gait,
-        load,
-        stride_frame(gait, side, frame - 1),
-        stride_frame(gait, side, frame),
-      )
-    }
-
+    proof stays_on_script(foot, gait, load, role, side, frame)
     foot = foot.after(script(gait, load, role, side, frame), load)
     steps.push(foot)
   }
