@@ -16,11 +16,25 @@ fn cast(runner: Vegetable, role: Role) -> Part {
   Part { runner, role, steps: [left, right] }
 }
 
+// Whether this vegetable plays the part, on the feet that the story gives its weight and legs.
+spec fn is_cast(part: Part, runner: Vegetable, role: Role) -> Bool {
+  identical(part.runner, runner) and part.role == role and every side: story.Side {
+    part.steps[side] == story.footsteps(runner.load, runner.leg, role, side)
+  }
+}
+
 // `heading` is 1 if the act begins by running to the right, and -1 if to the left.
 pub data Act { straggler: Part, rescuer: Part, heading: Int, spacing: Spacing }
 
 // Returns the act in which this one of the pair stops and sinks.
 pub fn Act.new(pair: Pair, sinker: Build) -> Act {
+  claim is_cast(
+    result.straggler,
+    if sinker is :stout { pair.stout } else { pair.slight },
+    :straggler,
+  )
+  claim is_cast(result.rescuer, if sinker is :stout { pair.slight } else { pair.stout }, :rescuer)
+
   straggler = pair.of(sinker)
   rescuer = pair.of(sinker.other())
   Act {

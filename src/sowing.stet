@@ -1,6 +1,7 @@
 // The growing advice on the packet.
 import random
 import ./act { Act }
+import ./catalog { Build }
 import ./gait { Cadence }
 import ./vegetable { Pair, pick }
 import ./story
@@ -19,6 +20,17 @@ pub fn depth(act: Act) -> Int {
 
   steps = act.straggler.steps
   max(story.deepest(steps[0]), story.deepest(steps[1])).ceil_div(pool.depth_per_pixel)
+}
+
+// Each companion has a depth of its own, which is where it floats, and is never nothing.
+pub proof fn each_is_sown_where_it_floats(pair: Pair, build: Build) {
+  claim if Act.new(pair, build) returns act {
+    depth(act) == pair.of(build).load.floats_at.ceil_div(pool.depth_per_pixel) and depth(act) > 0
+  }
+
+  prove if Act.new(pair, build) returns act {
+    act.straggler.steps[0][story.Scene.reach.start()].depth() == pair.of(build).load.floats_at
+  }
 }
 
 fn habit(cadence: Cadence) -> List<Text> {

@@ -94,6 +94,17 @@ spec fn keeps_time(foot: Foot, cadence: gait.Cadence, side: Side, frame: Frame) 
 // However hard they landed, both of the straggler's feet have gone in by this frame.
 const stuck_frame = set_down_frame + pool.longest_firmness
 
+// A hard landing stays up. Nothing else puts a foot on the surface, and its time there runs out.
+spec fn obeys_pool(before: Foot, after: Foot, weight: pool.Weight) -> Bool {
+  match (before, after) {
+    (:aloft(fall), :sunk(_)) => weight * fall < pool.hard_blow
+    (:aloft(fall), :firm(left)) => weight * fall >= pool.hard_blow and left < pool.longest_firmness
+    (:firm(had), :firm(left)) => left < had
+    (:sunk(_), :firm(_)) => false
+    (_, :aloft(_)) | (:firm(_) | :sunk(_), :sunk(_)) => true
+  }
+}
+
 // Returns what has become of one foot in each frame of an act.
 pub fn footsteps(load: Load, leg: gait.LegLength, role: Role, side: Side) -> List<Foot> {
   claim never panics
@@ -125,6 +136,9 @@ pub fn footsteps(load: Load, leg: gait.LegLength, role: Role, side: Side) -> Lis
 
   claim every foot in result { foot.depth() <= load.floats_at }
 
+  // The script can't overrule the pool.
+  claim every frame in 1..result.size { obeys_pool(result[frame - 1], result[frame], load.weight) }
+
   gait = solve(load.weight, leg)
   var foot = Foot.aloft(gait.lift), steps = List<Foot>()
   for frame in 0..act_frames + 1 {
@@ -135,12 +149,43 @@ pub fn footsteps(load: Load, leg: gait.LegLength, role: Role, side: Side) -> Lis
         and steps[past].depth() <= load.floats_at
     }
 
+    invariant every past in 1..steps.size { obeys_pool(steps[past - 1], steps[past], load.weight) }
+
     proof stays_on_script(foot, gait, load, role, side, frame)
     foot = foot.after(script(gait, load, role, side, frame), load)
     steps.push(foot)
   }
 
   steps
+}
+
+// Nobody gets to rest: no foot is on the surface for five frames in a row.
+pub proof fn nobody_stands(load: Load, leg: gait.LegLength, role: Role, side: Side, from: Frame) {
+  require from + 4 <= act_frames
+  claim any frame in from..=from + 4 { footsteps(load, leg, role, side)[frame] is not :firm(_) }
+
+  spec steps = footsteps(load, leg, role, side)
+  prove if from > 0 { obeys_pool(steps[from - 1], steps[from], load.weight) }
+  prove obeys_pool(steps[from], steps[from + 1], load.weight)
+  prove obeys_pool(steps[from + 1], steps[from + 2], load.weight)
+  prove obeys_pool(steps[from + 2], steps[from + 3], load.weight)
+  prove obeys_pool(steps[from + 3], steps[from + 4], load.weight)
+}
+
+// Nobody hovers: each of the rescuer's feet comes down on the surface in any twelve frames, and so
+// does each of the straggler's from the hug on.
+pub proof fn nobody_hovers(load: Load, leg: gait.LegLength, role: Role, side: Side, from: Frame) {
+  require from + 12 <= act_frames, role is :rescuer or from >= Scene.hug.start()
+  claim any frame in from..from + 12 {
+    footsteps(load, leg, role, side)[frame] is :aloft(_)
+      and footsteps(load, leg, role, side)[frame + 1] is :firm(_)
+  }
+
+  // This is the last frame of the swing.
+  spec step = solve(load.weight, leg).cadence.step
+  spec top = from + 2 * step - 1 - (from + side * step) % (2 * step)
+  prove footsteps(load, leg, role, side)[top] is :aloft(_)
+  prove footsteps(load, leg, role, side)[top + 1] is :firm(_)
 }
 
 // Returns the lowest that any of these feet went, in fractions of a pixel.
