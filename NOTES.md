@@ -15,6 +15,7 @@
 6. Frames sit on an even grid. The edge of a frame cuts off nobody, and no string, ripple or heart.
    Only the butterfly crosses it, since it comes and goes over the top.
 7. The packet's sowing depths are how far the two really sank on the sheet.
+8. A cutout's clear color is never an ink, so a game shows no holes in what's drawn.
 
 ## Other rules
 - The same seed always makes the same files. They replace any of the same names in the folder.

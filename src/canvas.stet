@@ -1,7 +1,14 @@
 // Pictures made of pixels, and the few ways of drawing on them. The y axis runs down.
 import vectors
 
-pub type Color = Int where 0 <= it <= 0xffffff  // 0xRRGGBB
+// PPM has no clear pixels, so they're saved in the magenta that games take to mean that.
+pub const color_key = 0xff00ff
+
+// 0xRRGGBB. No ink can be the key, or a game would show holes in whatever was drawn with it.
+pub type Color = Int where 0 <= it <= 0xffffff and it != color_key
+
+type Channel = Int where 0 <= it <= 255
+pub type Percent = Int where 0 <= it <= 100
 pub type Point = vectors.Vec2<F64>
 
 pub const white: Color = 0xffffff
@@ -15,14 +22,27 @@ pub fn pixel(coordinate: F64) -> Int {
 }
 
 // Returns the color that's `percent` of the way from one to the other.
-pub fn mix(from: Color, to: Color, percent: Int) -> Color {
-  var mixed = 0
-  for shift in [16, 8, 0] {
-    channel = (((from >> shift) & 255) * (100 - percent) + ((to >> shift) & 255) * percent) / 100
-    mixed = mixed * 256 + channel
+pub fn mix(from: Color, to: Color, percent: Percent) -> Color {
+  // So no mixture of two inks is ever the key.
+  claim never panics
+
+  red = mix_channel(from / 0x10000, to / 0x10000, percent)
+  green = mix_channel(from / 0x100 % 0x100, to / 0x100 % 0x100, percent)
+  blue = mix_channel(from % 0x100, to % 0x100, percent)
+  red * 0x10000 + green * 0x100 + blue
+}
+
+fn mix_channel(from: Channel, to: Channel, percent: Percent) -> Channel {
+  claim min(from, to) <= result <= max(from, to)
+  claim if percent == 0 {
+    result == from
+  } else if percent == 100 {
+    result == to
+  } else if result == 255 {
+    from == 255 and to == 255
   }
 
-  mixed
+  (from * (100 - percent) + to * percent) / 100
 }
 
 // A pixel that's none is clear. Whatever is drawn beyond the edges is left out.
@@ -137,13 +157,28 @@ pub fn Canvas.enlarged(self, times: Size) -> Canvas {
   large
 }
 
-// PPM has no clear pixels, so they're saved in the magenta that games take to mean that.
-pub const color_key: Color = 0xff00ff
+// Returns the color that's saved at this place in a file.
+spec fn saved_color(file: [u8], at: Int) -> Int {
+  file[at] * 0x10000 + file[at + 1] * 0x100 + file[at + 2]
+}
 
 pub fn Canvas.ppm(self) -> List<u8> {
+  // The file ends with the pixels, each in its own color. Just the clear ones are magenta.
+  claim result.size >= 3 * @pixels.size
+  claim every index, pixel in @pixels {
+    saved = saved_color(result, result.size - 3 * (@pixels.size - index))
+    if pixel is some(color) { saved == color and saved != 0xff00ff } else { saved == 0xff00ff }
+  }
+
   var file = "P6\n{@width} {@height}\n255\n".into_bytes()
-  for each in @pixels {
-    color = each else color_key
+  spec header_size = file.size
+  for index, each in @pixels {
+    invariant file.size == header_size + 3 * index
+    invariant every done in 0..index {
+      saved_color(file, header_size + 3 * done) == (@pixels[done] else color_key)
+    }
+
+    color: Int = each else color_key
     file.extend([u8.wrap(color >> 16), u8.wrap(color >> 8), u8.wrap(color)])
   }
 

@@ -23,3 +23,10 @@ test "lines and ellipses" {
   picture.ellipse(point(5, 1), 1, 1, inks[1])
   expect picture == sprite("#....o. .#..ooo ..#..o.", inks)
 }
+
+test "the nearest inks to magenta don't mix to make it" {
+  near: [Color; 4] = [0xfe00ff, 0xff01ff, 0xff00fe, white]
+  expect mix(each(near), each(near), each(0..=100)) != 0xff00ff
+}
+
+expect Color.of(0xff00ff) is none
