@@ -15,6 +15,7 @@ const pool_top = 80
 
 // The sky is too far away to move, so it's painted just once.
 pub data Garden { sky: Canvas, hedge: Color, enamel: Color }
+  where sky.width == frame_width and sky.height == frame_height
 
 // Each has the top of the sky, the horizon, the hedge and the rim of the dish.
 const weathers: [(Color, Color, Color, Color); 4] = [
@@ -64,6 +65,8 @@ const ripples: [(Int, Int, Int); 8] = [
 
 // Returns the scenery when the camera has gone this far to the right.
 pub fn Garden.view(self, camera: Int) -> Canvas {
+  claim result.width == frame_width and result.height == frame_height
+
   var picture = copy @sky
   for x in 0..frame_width {
     // A row of cabbages, and a fence behind them.

@@ -52,6 +52,9 @@ pub type Canvas { pub readonly width: Size, pub readonly height: Size, pixels: L
 pub Canvas is Equal
 
 pub fn Canvas.new(width: Size, height: Size, fill: Color? = none) -> Canvas {
+  claim result.width == width and result.height == height
+  claim every x in 0..width, y in 0..height { result.at(x, y) == fill }
+
   Canvas { width, height, pixels: List.filled(width * height, fill) }
 }
 
@@ -64,6 +67,11 @@ pub fn Canvas.at(self, x: Int, y: Int) -> Color? {
 pub fn Canvas.has(self, x: Int, y: Int) -> Bool { @at(x, y) is not none }
 
 pub fn Canvas.set(edit self, x: Int, y: Int, color: Color?) {
+  claim @width == old @width and @height == old @height
+  claim every column in 0..@width, row in 0..@height {
+    @at(column, row) == if column == x and row == y { color } else { (old self).at(column, row) }
+  }
+
   if @covers(x, y) { @pixels[y * @width + x] = color }
 }
 
@@ -98,10 +106,47 @@ pub fn Canvas.line(edit self, from: Point, to: Point, color: Color, thickness: I
   }
 }
 
+// Whether a stamp has been drawn, in reading order, as far as one of its pixels.
+spec fn is_stamped(
+  now: Canvas,
+  before: Canvas,
+  stamp: Canvas,
+  left: Int,
+  top: Int,
+  next_x: Int,
+  next_y: Int,
+) -> Bool {
+  every x in 0..now.width, y in 0..now.height {
+    is_done = y - top < next_y or (y - top == next_y and x - left < next_x)
+    now.at(x, y)
+      == if is_done {
+        stamp.color_at(x - left, y - top) else before.at(x, y)
+      } else {
+        before.at(x, y)
+      }
+  }
+}
+
+// This is `at` for a proof's numbers, which have no limit.
+pub spec fn Canvas.color_at(self, x: Int, y: Int) -> Color? {
+  if 0 <= x < @width and 0 <= y < @height { @at(x, y) } else { none }
+}
+
 // Draws another picture over this one.
 pub fn Canvas.stamp(edit self, other: Canvas, left: Int, top: Int) {
+  claim @width == old @width and @height == old @height
+  claim every x in 0..@width, y in 0..@height {
+    @at(x, y) == (other.color_at(x - left, y - top) else (old self).at(x, y))
+  }
+
   for y in 0..other.height {
+    invariant @width == old @width and @height == old @height
+    invariant is_stamped(self, old self, other, left, top, 0, y)
+
     for x in 0..other.width {
+      invariant @width == old @width and @height == old @height
+      invariant is_stamped(self, old self, other, left, top, x, y)
+
       if other.at(x, y) is some(color) { @set(left + x, top + y, color) }
     }
   }

@@ -1,8 +1,10 @@
 // Lays the frames out on an even grid, with one scene in each row, and describes it for a game.
+part proofs/sheet
+
 import json { Json }
 import ./act { Act }
 import ./backdrop { Garden }
-import ./canvas { Canvas }
+import ./canvas { Canvas, Color }
 import ./catalog { Build }
 import ./pose { frame_height, frame_width }
 import ./shot
@@ -21,14 +23,66 @@ fn row_of(sinker: Build, scene: Scene) -> Row { Int(sinker) * rows / 2 + Int(sce
 // Returns the top left corner of a frame.
 fn corner(row: Row, column: Column) -> (Int, Int) { (column * frame_width, row * frame_height) }
 
+// Whether a color is the one that the story has at this place in one of its frames. The stout one
+// sinks in the first nine rows.
+spec fn is_from_story(
+  color: Color?,
+  pair: Pair,
+  garden: Garden?,
+  row: Row,
+  column: Column,
+  x: Size,
+  y: Size,
+) -> Bool {
+  opaque
+  if Act.new(pair, if row < 9 { :stout } else { :slight }) returns act {
+    if shot.draw(act, row % 9 * columns + column, garden) returns picture {
+      color == picture.at(x, y)
+    }
+  }
+}
+
+// Whether this many cells hold their frames, in reading order, and the rest are clear.
+spec fn is_filled(sheet: Canvas, pair: Pair, garden: Garden?, cells: Int) -> Bool {
+  sheet.width == columns * frame_width
+    and sheet.height == rows * frame_height
+    and every x in 0..sheet.width, y in 0..sheet.height {
+      row = y / frame_height
+      column = x / frame_width
+      if row * columns + column < cells {
+        is_from_story(sheet.at(x, y), pair, garden, row, column, x % frame_width, y % frame_height)
+      } else {
+        sheet.at(x, y) is none
+      }
+    }
+}
+
 pub fn draw(pair: Pair, garden: Garden?) -> Canvas {
+  claim is_filled(result, pair, garden, rows * columns)
+
   var sheet = Canvas(columns * frame_width, rows * frame_height)
-  for sinker in Build.all {
+  for acts_done, sinker in Build.all {
+    invariant is_filled(sheet, pair, garden, acts_done * story.act_frames)
+
     act = Act(pair, sinker)
-    for scene in Scene.all {
+    for scenes_done, scene in Scene.all {
+      invariant is_filled(sheet, pair, garden, acts_done * story.act_frames + scenes_done * columns)
+
+      row = row_of(sinker, scene)
       for column in 0..columns {
-        (left, top) = corner(row_of(sinker, scene), column)
-        sheet.stamp(shot.draw(act, scene.start() + column, garden), left, top)
+        invariant is_filled(sheet, pair, garden, row * columns + column)
+
+        (left, top) = corner(row, column)
+        picture = shot.draw(act, scene.start() + column, garden)
+        prove sinker == if row < 9 { :stout } else { :slight }
+        prove scene.start() + column == row % 9 * columns + column
+        prove every x in 0..frame_width, y in 0..frame_height {
+          is_from_story(picture.at(x, y), pair, garden, row, column, x, y)
+        }
+
+        spec before = sheet
+        sheet.stamp(picture, left, top)
+        proof fills_next_cell(before, sheet, picture, pair, garden, row, column)
       }
     }
   }

@@ -11,6 +11,8 @@ import ./story { Frame }
 
 // Without a garden, the ground is left clear for a game's own scenery.
 pub fn draw(act: Act, frame: Frame, garden: Garden?) -> Canvas {
+  claim result.width == frame_width and result.height == frame_height
+
   var picture = garden?.view(act.camera(frame)) else Canvas(frame_width, frame_height)
   for part in [act.straggler, act.rescuer] {
     goo.draw_footing(edit picture, part.runner, act.pose(part.role, frame))
