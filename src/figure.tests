@@ -29,6 +29,54 @@ test "every row of the body keeps its width, and its markings wherever the face 
   }
 }
 
+// Returns the only things that may come between the viewer and a body's face or markings.
+fn arms_and_boots(runner: Vegetable, posed: Pose) -> Canvas {
+  var layer = Canvas(frame_width, frame_height)
+  for leg in posed.legs {
+    draw_boot(edit layer, runner, leg.tip, posed.stance.cue.facing)
+  }
+
+  for arm in posed.arms { draw_arm(edit layer, runner, arm) }
+  layer
+}
+
+test "the finished figure shows every marking that its face, arms and boots don't cover" (
+  seed: Int,
+  sinker: Build,
+  role: Role,
+) {
+  set_time_limit(120s)
+  act = Act(vegetable.grow_pair(seed), sinker)
+  runner = act.part(role).runner
+  for frame in 0..story.act_frames {
+    posed = act.pose(role, frame)
+    Stance { cue, trunk, .. } = posed.stance
+    drawn = draw(runner, posed)
+    cover = arms_and_boots(runner, posed)
+    features = face.draw(runner, cue.mood, cue.facing)
+    var dry = 0, showing = 0
+    for row in 0..runner.body.height {
+      y = trunk.top + row
+      if y > surface { break }
+
+      // Leaning never tears one row away from the next.
+      expect (trunk.row(row).x - trunk.row(row + 1).x).abs() <= 1
+      for column in 0..runner.body.width {
+        grown = runner.body.at(column, row) else continue
+        x = pixel(trunk.row(row).x) - runner.body.width / 2 + column
+        dry += 1
+        if drawn.at(x, y) == grown { showing += 1 }
+        if not cover.has(x, y) {
+          expect drawn.at(x, y) == (features.at(column, row) else grown)
+        }
+      }
+    }
+
+    // Nor can a face or an arm grow to cover it all.
+    expect showing * 100 >= dry * 60
+  }
+}
+
 fn expect_inside_frames(seed: Int, sinker: Build, role: Role) {
   act = Act(vegetable.grow_pair(seed), sinker)
   for frame in 0..story.act_frames {

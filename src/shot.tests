@@ -21,6 +21,37 @@ test "each act runs straight into the other, so the whole sheet is a loop" (
     == draw(Act(pair, sinker.other()), 0, garden)
 }
 
+// The lip of the pool, around whoever is sinking, climbs up to this row.
+const lip_top = pose.surface - 1
+
+test "a frame shows each figure as it was drawn, but for its friend, a flourish or the lip" (
+  seed: Int,
+  sinker: Build,
+  scene: Scene,
+) {
+  set_time_limit(120s)
+  act = Act(vegetable.grow_pair(seed), sinker)
+  garden = backdrop.plant(seed)
+  for frame in scene.start()..scene.start() + story.scene_frames {
+    picture = draw(act, frame, garden)
+    flourishes = flourish.draw(act, frame)
+    [stout, slight] = Build.all.map(build => {
+      role = act.role_of(build)
+      figure.draw(act.part(role).runner, act.pose(role, frame))
+    }) else panic("there are two builds")
+
+    is_reaching = act.pose(act.role_of(:stout), frame).stance.cue.gesture is :offer | :grope | :hold
+    has_lip = act.straggler.steps.any(steps => steps[frame] is :sunk(_))
+    for y in 0..if has_lip { lip_top } else { frame_height } {
+      for x in 0..frame_width {
+        front = slight.at(x, y) else stout.at(x, y) else continue
+        if flourishes.has(x, y) or (is_reaching and picture.at(x, y) == stout.at(x, y)) { continue }
+        expect picture.at(x, y) == front
+      }
+    }
+  }
+}
+
 // The butterfly comes and goes over the top. Everything else has to keep off all four edges.
 fn expect_clear_edges(seed: Int, sinker: Build) {
   act = Act(vegetable.grow_pair(seed), sinker)
