@@ -77,6 +77,48 @@ test "the finished figure shows every marking that its face, arms and boots don'
   }
 }
 
+test "a struck foot's boot stands on the surface, and nothing in the air touches it" (
+  seed: Int,
+  sinker: Build,
+  role: Role,
+) {
+  set_time_limit(120s)
+  act = Act(vegetable.grow_pair(seed), sinker)
+  part = act.part(role)
+  for frame in 0..story.act_frames {
+    posed = act.pose(role, frame)
+    var drawn = draw_whole(part.runner, posed)
+    for side, steps in part.steps {
+      if steps[frame] is :firm(_) {
+        expect drawn.at(pixel(posed.legs[side].tip.x), surface) == ink
+      }
+    }
+
+    feet = [part.steps[0][frame], part.steps[1][frame]]
+    expect row_of(drawn, surface).is_empty() == feet.all(foot => foot is :aloft(_))
+    if feet.any(foot => foot is :sunk(_)) {
+      expect not row_of(drawn, surface + 1).is_empty()
+      continue
+    }
+
+    // A crouching carrot's root grazes the surface, which puts one pixel of its outline under it.
+    root = posed.stance.trunk.row(part.runner.body.height)
+    if part.runner.kind is :carrot { drawn.set(pixel(root.x), surface + 1, none) }
+    expect row_of(drawn, surface + 1).is_empty()
+  }
+}
+
+test "a straggler floats with its whole face clear of the pool" (seed: Int, sinker: Build) {
+  act = Act(vegetable.grow_pair(seed), sinker)
+  for frame in 0..story.act_frames {
+    stance = act.pose(:straggler, frame).stance
+    features = face.draw(act.straggler.runner, stance.cue.mood, stance.cue.facing)
+    for row in 0..features.height {
+      if stance.trunk.top + row > surface { expect row_of(features, row).is_empty() }
+    }
+  }
+}
+
 fn expect_inside_frames(seed: Int, sinker: Build, role: Role) {
   act = Act(vegetable.grow_pair(seed), sinker)
   for frame in 0..story.act_frames {

@@ -5,12 +5,13 @@ import ./story
 test "a leaf keeps its length, however it's blown about" (
   seed: Int,
   sinker: Build,
+  role: story.Role,
   frame: story.Frame,
 ) {
   act = Act(vegetable.grow_pair(seed), sinker)
-  runner = act.straggler.runner
+  runner = act.part(role).runner
   for index, leaf in runner.leaves {
-    points = spine(runner, act.pose(:straggler, frame).stance, leaf, index)
+    points = spine(runner, act.pose(role, frame).stance, leaf, index)
     expect points.size == leaf.length
     for at in 1..points.size {
       expect (points[at] - points[at - 1]).length().is_near(1, 0.000001)
