@@ -18,6 +18,16 @@ test "it saves the pictures, and introduces both companions" with scenarios {
   })
 }
 
+test "the files are the pictures of the seed that was asked for" with scenarios {
+  set_time_limit(120s)
+  with_tool(() => {
+    expect run_command("-3 pair").exit_code == 0
+    pair = vegetable.grow_pair(-3)
+    expect read_file_bytes("pair/sheet.ppm") == sheet.draw(pair, backdrop.plant(-3)).ppm()
+    expect read_file_bytes("pair/packet.ppm") == packet.draw(-3, pair).ppm()
+  })
+}
+
 test "it needs a whole number and a folder" with scenarios {
   with_tool(() => {
     expect run_command(each("", "7", "beet out", "1.5 out")).exit_code == 2
