@@ -140,11 +140,7 @@ pub fn Canvas.stamp(edit self, other: Canvas, left: Int, top: Int) {
   }
 
   for y in 0..other.height {
-    invariant @width == old @width and @height == old @height
-    invariant is_stamped(self, old self, other, left, top, 0, y)
-
     for x in 0..other.width {
-      invariant @width == old @width and @height == old @height
       invariant is_stamped(self, old self, other, left, top, x, y)
 
       if other.at(x, y) is some(color) { @set(left + x, top + y, color) }

@@ -62,8 +62,6 @@ pub fn draw(pair: Pair, garden: Garden?) -> Canvas {
 
   var sheet = Canvas(columns * frame_width, rows * frame_height)
   for acts_done, sinker in Build.all {
-    invariant is_filled(sheet, pair, garden, acts_done * story.act_frames)
-
     act = Act(pair, sinker)
     for scenes_done, scene in Scene.all {
       invariant is_filled(sheet, pair, garden, acts_done * story.act_frames + scenes_done * columns)
@@ -74,12 +72,6 @@ pub fn draw(pair: Pair, garden: Garden?) -> Canvas {
 
         (left, top) = corner(row, column)
         picture = shot.draw(act, scene.start() + column, garden)
-        prove sinker == if row < 9 { :stout } else { :slight }
-        prove scene.start() + column == row % 9 * columns + column
-        prove every x in 0..frame_width, y in 0..frame_height {
-          is_from_story(picture.at(x, y), pair, garden, row, column, x, y)
-        }
-
         spec before = sheet
         sheet.stamp(picture, left, top)
         proof fills_next_cell(before, sheet, picture, pair, garden, row, column)

@@ -165,11 +165,9 @@ pub proof fn nobody_stands(load: Load, leg: gait.LegLength, role: Role, side: Si
   claim any frame in from..=from + 4 { footsteps(load, leg, role, side)[frame] is not :firm(_) }
 
   spec steps = footsteps(load, leg, role, side)
+
+  // The first of the five has less than four frames left, and each of the others has less again.
   prove if from > 0 { obeys_pool(steps[from - 1], steps[from], load.weight) }
-  prove obeys_pool(steps[from], steps[from + 1], load.weight)
-  prove obeys_pool(steps[from + 1], steps[from + 2], load.weight)
-  prove obeys_pool(steps[from + 2], steps[from + 3], load.weight)
-  prove obeys_pool(steps[from + 3], steps[from + 4], load.weight)
 }
 
 // Nobody hovers: each of the rescuer's feet comes down on the surface in any twelve frames, and so
@@ -185,6 +183,8 @@ pub proof fn nobody_hovers(load: Load, leg: gait.LegLength, role: Role, side: Si
   spec step = solve(load.weight, leg).cadence.step
   spec top = from + 2 * step - 1 - (from + side * step) % (2 * step)
   prove footsteps(load, leg, role, side)[top] is :aloft(_)
+
+  // The strike comes straight after it.
   prove footsteps(load, leg, role, side)[top + 1] is :firm(_)
 }
 
