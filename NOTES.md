@@ -5,6 +5,8 @@
   is told twice, and they take turns to stop.
 - A loop can't join if someone is still going down in it. So a vegetable sinks until it floats, with
   its face clear of the pool, and the loop in which it waits for a hand comes after that.
+- The spec doesn't say what may cross the edge of a frame. The butterfly does, since it has to come
+  from somewhere, so a game that uses a cutout sees it cut off at the top for a few frames.
 
 ## Rules that must always hold
 1. A foot that lands hard stays on the surface.
@@ -13,7 +15,6 @@
 4. Loops join without a jump, and so does each row with the next.
 5. Each character keeps its proportions and markings in every frame.
 6. Frames sit on an even grid. The edge of a frame cuts off nobody, and no string, ripple or heart.
-   Only the butterfly crosses it, since it comes and goes over the top.
 7. The packet's sowing depths are how far the two really sank on the sheet.
 8. A cutout's clear color is never an ink, so a game shows no holes in what's drawn.
 
@@ -26,6 +27,7 @@
 - Both companions are in every frame. The slight one is drawn in front.
 - A body faces the viewer and is never mirrored, so its markings stay on the same side when it turns.
   It leans by sliding whole rows of pixels.
-- Hands take four frames to go from one gesture to the next. A face changes, or turns, at once.
+- Hands take four frames to go from one gesture to the next, though the two take hold at once. A face
+  changes at once too, and so do the boots and knees when a runner turns.
 - A cutout keeps the shadows, ripples, strings and hearts. The packet is the same either way.
 - The exit code is 2 for a wrong command line, and 1 if a file can't be saved.

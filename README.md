@@ -13,7 +13,7 @@ Build it with `stet build -o seedlings`, and give it any 64-bit whole number and
 | File | What it is |
 |-|-|
 | pair/sheet.ppm | The animation sheet: 18 rows of 24 frames, each 128 by 96 pixels, with no gaps |
-| pair/sheet.json | The grid, the frame time (60 ms), and each row's name and whether it loops |
+| pair/sheet.json | The grid, the frame time (60 ms), the surface row, and each row's name, who sinks and whether it loops |
 | pair/packet.ppm | The pair on an old seed packet, with a sowing depth for each |
 
 `./seedlings 9 pair --cutout` leaves the scenery off the sheet. Its place is filled with magenta
@@ -26,24 +26,47 @@ row leads into the first.
 
 ## What's proved
 These are about the model of the pool that the frames are drawn from, for every weight and length of
-leg.
-- A foot that lands hard stays on the surface, and one that lands softly goes in.
+leg. They stop at the state of each foot. Drawing it there is only tested.
+- A foot that lands hard stays on the surface, and one that lands softly goes in. That holds in every
+  frame of the story too.
 - A foot that's left down for more than four frames sinks. Without a friend, it keeps going down
-  until it floats.
+  until it floats. Nowhere in the story is a foot on the surface for five frames in a row.
 - Each vegetable gets the slowest of the four gaits that its weight and legs can keep up, and that
   footwork repeats exactly every 24 frames.
-- The rescuer never sinks. The other stays up until it stops, and again from the moment that it's
-  pulled free, right through the hug.
+- The rescuer never sinks, and never hovers. Each of its feet strikes the pool in time with its gait,
+  at least once in any twelve frames.
+- The other runs in the same way until it stops. Both its feet have sunk by the fourth frame of the
+  sink row, and stay in until it's pulled free. It floats all through the reach. Once free it stays
+  up, and from its landing on it runs again, right through the hug.
 - A sowing depth is the deepest that either of that one's feet went, rounded up to a millimeter.
+  That's the depth at which it floats, and is never nothing.
+
+These are about the pictures, for every seed. They don't say what's in a frame, or that drawing one
+can't panic.
+- The sheet is an even grid of 18 rows of 24 frames. Each cell holds exactly its own frame of the
+  story, in reading order, and nothing from any other.
+- Each pixel is saved in its own color, and as magenta just if it's clear. No ink can be magenta: the
+  compiler refuses it as a color, and mixing two inks never makes it.
 
 ## What's only tested
-Everything about the pictures is tested on generated seeds, apart from the grid, which is tested on
-one.
-- Feet are drawn on, over or under the surface as the model says, and the packet prints the depths
-  that the sheet shows.
-- Loops come back to their first frame pixel for pixel, and nobody jumps between frames or rows.
-- Arms, legs and leaves keep their lengths, and bodies keep their widths and markings.
+These are tested on generated seeds.
+- Feet are drawn on, over or under the surface as the model says, and a floating face stays dry.
+- The packet prints the depths that the sheet shows, and they can still be read once it has aged.
+- Loops come back to their first frame pixel for pixel, and so does the whole sheet.
+- From one row to the next, no head, hand, foot, joint or leaf tip goes more than a few pixels further
+  than it does in the frames on either side.
+- Within a row, a body goes at most 3 pixels across and 5 up or down in a frame, and a hand at most 9.
+  Feet stamp and leaves whip, so they're only held to a leg's length and three quarters of a leaf's.
+  Knees and elbows aren't held to anything there.
+- Arms, legs and leaves keep their lengths, and bodies keep their widths. In every frame, the finished
+  figure shows each marking that its face, arms and boots don't cover. Only its friend, the lip of
+  the pool or a flourish such as a heart comes in front of that.
 - The rescuer jogs on the spot while it holds out a hand, and their hands stay joined in the pull.
-- Cutting the sheet on its grid gives back the frames, and nobody touches a frame's edge.
+- In a cutout, nothing touches the edge of a frame but the butterfly, which comes and goes over the top.
+
+These are tested on a few small seeds, since a whole sheet is slow to draw.
+- sheet.json agrees with the sheet on the size of a frame, the surface row, which rows loop, and who
+  is the straggler and who the rescuer.
+- The command saves the pictures of the seed that it was given, with the right PPM headers.
 
 That the names and the advice fit on the packet is checked as they're printed.
