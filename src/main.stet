@@ -24,19 +24,29 @@ fn introduce(pair: Pair, build: Build) -> Text {
   "{name} {runner.gait().cadence.verb} along. Sow {sowing.depth(Act(pair, build))} mm deep."
 }
 
-fn save(options: Options, pair: Pair) {
-  folder = options.folder.path()
+// The contents of the three files that a seed makes.
+data Files { sheet: List<u8>, atlas: Text, packet: List<u8> }
+
+fn draw(options: Options, pair: Pair) -> Files {
   garden = if options.cutout { none } else { backdrop.plant(options.seed) }
+  Files {
+    sheet: sheet.draw(pair, garden).ppm(),
+    atlas: sheet.atlas(pair),
+    packet: packet.draw(options.seed, pair).ppm(),
+  }
+}
+
+fn save(folder: Path, files: Files) {
   io.make_folders(folder)
-  io.save("{folder}/sheet.ppm", sheet.draw(pair, garden).ppm())
-  io.save("{folder}/sheet.json", sheet.atlas(pair))
-  io.save("{folder}/packet.ppm", packet.draw(options.seed, pair).ppm())
+  io.save("{folder}/sheet.ppm", files.sheet)
+  io.save("{folder}/sheet.json", files.atlas)
+  io.save("{folder}/packet.ppm", files.packet)
 }
 
 fn main() -> u8 {
   options = cli.read<Options>("seedlings") catch e { return cli.report(e) }
   pair = vegetable.grow_pair(options.seed)
-  save(options, pair) catch e { return io.report(1, "seedlings: {e}") }
+  save(options.folder.path(), draw(options, pair)) catch e { return io.report(1, "seedlings: {e}") }
   for build in Build.all { Console.print(introduce(pair, build)) }
   0
 }
