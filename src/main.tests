@@ -1,5 +1,5 @@
 // These tests run the real main on a simulated machine.
-import server/scenarios { read_file, read_file_bytes, run_command }
+import server/scenarios { check_concurrent, read_file, read_file_bytes, run_command }
 
 fn with_tool(scene: fn()) {
   scenarios.run(main, autostart: false, files: [("taken", "")], scene)
@@ -26,6 +26,19 @@ test "the files are the pictures of the seed that was asked for" with scenarios 
     expect read_file_bytes("pair/sheet.ppm") == sheet.draw(pair, backdrop.plant(-3)).ppm()
     expect read_file_bytes("pair/packet.ppm") == packet.draw(-3, pair).ppm()
   })
+}
+
+// Saves as main does, but each file holds just the seed, since a race takes dozens of runs to try.
+fn save_stand_ins() -> u8 {
+  options = cli.read<Options>("seedlings") catch e { return cli.report(e) }
+  seed = "{options.seed}"
+  files = Files { sheet: copy seed.bytes, atlas: seed, packet: copy seed.bytes }
+  save(options.folder.path(), files) catch e { return io.report(1, "seedlings: {e}") }
+  0
+}
+
+test "two runs into one folder leave the files of one seed, and not some of each" with scenarios {
+  scenarios.run(save_stand_ins, autostart: false, () => check_concurrent("9 pair", "10 pair"))
 }
 
 test "it needs a whole number and a folder" with scenarios {
