@@ -20,6 +20,7 @@
 
 ## Other rules
 - The same seed always makes the same files. They replace any of the same names in the folder.
+  Runs that share a folder take turns, so the last one's three files are left.
 - A blow is a vegetable's weight times the height that its foot falls from, and a harder one keeps the
   pool firm for longer. That's why a heavy body can take slow steps and a tiny one can't.
 - One pixel of sinking, measured at the sole, is one millimeter of sowing depth. So a tiny vegetable

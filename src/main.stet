@@ -38,6 +38,9 @@ fn draw(options: Options, pair: Pair) -> Files {
 
 fn save(folder: Path, files: Files) {
   io.make_folders(folder)
+
+  // Runs take turns, or one seed's sheet could end up beside another's packet.
+  _lock = io.lock("{folder}/")
   io.save("{folder}/sheet.ppm", files.sheet)
   io.save("{folder}/sheet.json", files.atlas)
   io.save("{folder}/packet.ppm", files.packet)
