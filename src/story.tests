@@ -27,3 +27,13 @@ test "a hug is done at a trot" (load: Load, leg: gait.LegLength, role: Role, sid
   steps = footsteps(load, leg, role, side)
   expect scene_of(steps, :hug) == scene_of(steps, :run)
 }
+
+// This is the carrot of seed 22. Its second foot is the one that's due when it stops.
+test "a trotter stops on its next foot, and doesn't stamp the same one twice" {
+  load = Load { weight: 77, floats_at: 288 }
+  expect solve(load.weight, 12).cadence is :trot
+  first = footsteps(load, 12, :straggler, 0)
+  second = footsteps(load, 12, :straggler, 1)
+  expect first[stop_frame - 4] is :firm(_) and second[stop_frame - 4] is :aloft(_)
+  expect first[stop_frame] is :aloft(_) and second[stop_frame] is :firm(_)
+}
