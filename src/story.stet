@@ -118,9 +118,10 @@ pub fn footsteps(load: Load, leg: gait.LegLength, role: Role, side: Side) -> Lis
     }
   }
 
-  // Whoever is running keeps striking the pool, in time with its own gait.
+  // Whoever is running keeps striking the pool, in time with its own gait. So does the straggler
+  // in the frame where it stops, on whichever foot was due.
   claim every frame in 0..result.size {
-    if is_running(solve(load.weight, leg), role, frame) {
+    if is_running(solve(load.weight, leg), role, frame) or frame == stop_frame {
       keeps_time(result[frame], solve(load.weight, leg).cadence, side, frame)
     }
   }
