@@ -35,9 +35,9 @@ leg. They stop at the state of each foot. Drawing it there is only tested.
   footwork repeats exactly every 24 frames.
 - The rescuer never sinks, and never hovers. Each of its feet strikes the pool in time with its gait,
   at least once in any twelve frames.
-- The other runs in the same way until it stops. Both its feet have sunk by the fourth frame of the
-  sink row, and stay in until it's pulled free. It floats all through the reach. Once free it stays
-  up, and from its landing on it runs again, right through the hug.
+- The other runs in the same way until it stops, on whichever foot was due. Both its feet have sunk by
+  the fourth frame of the sink row, and stay in until it's pulled free. It floats all through the
+  reach. Once free it stays up, and from its landing on it runs again, right through the hug.
 - A sowing depth is the deepest that either of that one's feet went, rounded up to a millimeter.
   That's the depth at which it floats, and is never nothing.
 

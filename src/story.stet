@@ -29,7 +29,7 @@ pub fn Scene.start(self) -> Frame { Int(self) * scene_frames }
 pub type Role = straggler | rescuer
 pub type Side = Int where 0 <= it <= 1  // 0 is on the left of the picture
 
-// Every gait has its first foot landing at this frame, and the straggler leaves it there.
+// Every gait has one foot or the other landing at this frame, and the straggler leaves it there.
 pub const stop_frame = 36
 
 // The straggler's other foot dithers in the air until this frame.
@@ -62,7 +62,8 @@ pub fn stride_frame(gait: Gait, side: Side, frame: Frame) -> Size {
 fn script(gait: Gait, load: Load, role: Role, side: Side, frame: Frame) -> Move {
   running = gait.move_at(stride_frame(gait, side, frame))
   if role is :rescuer or frame < stop_frame or frame >= landing_frame(gait) { return running }
-  if side == 1 and frame < set_down_frame {
+  is_planted = gait.phase(stride_frame(gait, side, stop_frame)) == 0
+  if not is_planted and frame < set_down_frame {
     return :lift((gait.lift * (set_down_frame - frame)).ceil_div(set_down_frame - stop_frame))
   }
 

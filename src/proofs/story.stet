@@ -10,7 +10,7 @@ spec fn is_on_script(
   side: Side,
   frame: Frame,
 ) -> Bool {
-  if is_running(gait, role, frame) {
+  if is_running(gait, role, frame) or frame == stop_frame {
     is_in_step(foot, gait, stride_frame(gait, side, frame))
   } else if frame < set_down_frame {
     true
