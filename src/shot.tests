@@ -21,6 +21,25 @@ test "each act runs straight into the other, so the whole sheet is a loop" (
     == draw(Act(pair, sinker.other()), 0, garden)
 }
 
+// Whether a pixel of the frame is on a vegetable's body, which has its face and its markings.
+fn is_on_body(runner: vegetable.Vegetable, trunk: pose.Trunk, x: Int, y: Int) -> Bool {
+  row = y - trunk.top
+  runner.body.has(x - canvas.pixel(trunk.row(row).x) + runner.body.width / 2, row)
+}
+
+test "a potato's elbow stays out of a chilli's face as they come together" {
+  act = Act(vegetable.grow_pair(2206), :stout)
+  chilli = act.rescuer.runner
+  posed = act.pose(:rescuer, 163)
+  alone = figure.draw(chilli, posed)
+  picture = draw(act, 163, none)
+  for y in 0..frame_height {
+    for x in 0..frame_width {
+      if is_on_body(chilli, posed.stance.trunk, x, y) { expect picture.at(x, y) == alone.at(x, y) }
+    }
+  }
+}
+
 // The lip of the pool, around whoever is sinking, climbs up to this row.
 const lip_top = pose.surface - 1
 
