@@ -46,12 +46,12 @@ const lip_top = pose.surface - 1
 test "a frame shows each figure as it was drawn, but for its friend, a flourish or the lip" (
   seed: Int,
   sinker: Build,
-  scene: Scene,
 ) {
   set_time_limit(120s)
-  act = Act(vegetable.grow_pair(seed), sinker)
+  pair = vegetable.grow_pair(seed)
+  act = Act(pair, sinker)
   garden = backdrop.plant(seed)
-  for frame in scene.start()..scene.start() + story.scene_frames {
+  for frame in 0..story.act_frames {
     picture = draw(act, frame, garden)
     flourishes = flourish.draw(act, frame)
     [stout, slight] = Build.all.map(build => {
@@ -60,11 +60,16 @@ test "a frame shows each figure as it was drawn, but for its friend, a flourish 
     }) else panic("there are two builds")
 
     is_reaching = act.pose(act.role_of(:stout), frame).stance.cue.gesture is :offer | :grope | :hold
+    trunk = act.pose(act.role_of(:slight), frame).stance.trunk
     has_lip = act.straggler.steps.any(steps => steps[frame] is :sunk(_))
     for y in 0..if has_lip { lip_top } else { frame_height } {
       for x in 0..frame_width {
         front = slight.at(x, y) else stout.at(x, y) else continue
-        if flourishes.has(x, y) or (is_reaching and picture.at(x, y) == stout.at(x, y)) { continue }
+        if flourishes.has(x, y) { continue }
+
+        // The stout one may reach in front of its friend's leaves and limbs, but never its body.
+        may_reach_here = is_reaching and not is_on_body(pair.slight, trunk, x, y)
+        if may_reach_here and picture.at(x, y) == stout.at(x, y) { continue }
         expect picture.at(x, y) == front
       }
     }
