@@ -25,7 +25,8 @@
   pool firm for longer. That's why a heavy body can take slow steps and a tiny one can't.
 - One pixel of sinking, measured at the sole, is one millimeter of sowing depth. So a tiny vegetable
   on long legs may be sown deeper than a heavy one.
-- Both companions are in every frame. The slight one is drawn in front.
+- Both companions are in every frame. The slight one is drawn in front. The stout one's hand, while
+  it's held out, comes in front of its friend's leaves and limbs, but never its body.
 - A body faces the viewer and is never mirrored, so its markings stay on the same side when it turns.
   It leans by sliding whole rows of pixels.
 - Hands take four frames to go from one gesture to the next, though the two take hold at once. A face

@@ -148,6 +148,15 @@ pub fn Canvas.stamp(edit self, other: Canvas, left: Int, top: Int) {
   }
 }
 
+// Clears every pixel that's drawn in the mask.
+pub fn Canvas.erase(edit self, mask: Canvas) {
+  for y in 0..mask.height {
+    for x in 0..mask.width {
+      if mask.has(x, y) { @set(x, y, none) }
+    }
+  }
+}
+
 // Reads a small picture such as ".#. #o# .#.", which has a word for each row. The signs #, o and +
 // stand for the inks in that order, and a dot is clear.
 pub fn sprite(rows: Str, inks: [Color]) -> Canvas {

@@ -17,6 +17,12 @@ test "a stamp keeps what's under its clear pixels, and doesn't wrap around the e
   expect picture == sprite("##o ###", inks)
 }
 
+test "erasing clears just what's under the mask" {
+  var picture = sprite("### ###", inks)
+  picture.erase(sprite("o. .o", inks))
+  expect picture == sprite(".## #.#", inks)
+}
+
 test "lines and ellipses" {
   var picture = Canvas(7, 3)
   picture.line(point(0, 0), point(2, 2), inks[0])

@@ -54,6 +54,13 @@ fn draw_body(edit layer: Canvas, runner: Vegetable, stance: Stance) {
   }
 }
 
+// Returns the body and its outline alone, with no leaves or limbs.
+pub fn draw_bare(runner: Vegetable, stance: Stance) -> Canvas {
+  var layer = Canvas(frame_width, frame_height)
+  draw_body(edit layer, runner, stance)
+  layer.outlined(ink)
+}
+
 // Returns a picture the size of a frame, which is clear apart from what shows of this vegetable.
 pub fn draw(runner: Vegetable, posed: Pose) -> Canvas {
   var layer = draw_on(runner, posed, frame_height)

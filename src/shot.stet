@@ -34,7 +34,8 @@ pub fn draw(act: Act, frame: Frame, garden: Garden?) -> Canvas {
   picture
 }
 
-// Whenever the stout one holds out a hand, that comes in front of its friend's leaves.
+// Whenever the stout one holds out a hand, that comes in front of its friend's leaves, though never
+// in front of its body.
 fn reach_across(edit picture: Canvas, act: Act, frame: Frame) {
   stout = act.part(act.role_of(:stout))
   posed = act.pose(stout.role, frame)
@@ -42,6 +43,8 @@ fn reach_across(edit picture: Canvas, act: Act, frame: Frame) {
   if cue.gesture is :offer | :grope | :hold {
     var layer = Canvas(frame_width, pose.surface)
     figure.draw_arm(edit layer, stout.runner, posed.arms[if cue.facing > 0 { 1 } else { 0 }])
+    slight = act.part(act.role_of(:slight))
+    layer.erase(figure.draw_bare(slight.runner, act.pose(slight.role, frame).stance))
     picture.stamp(layer, 0, 0)
   }
 }
