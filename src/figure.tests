@@ -137,3 +137,11 @@ test "nobody touches the edge of a frame" (seed: Int, sinker: Build, role: Role)
 test "a pumpkin that has run on ahead has room for its arms" {
   expect_inside_frames(17, :slight, :rescuer)
 }
+
+test "a carrot that crouches to reach a pea shoot keeps its root out of the pool" {
+  act = Act(vegetable.grow_pair(10), :slight)
+  for frame in story.Scene.reach.start()..story.Scene.pull.start() {
+    drawn = draw_whole(act.rescuer.runner, act.pose(:rescuer, frame))
+    expect row_of(drawn, surface + 1).is_empty()
+  }
+}
