@@ -87,7 +87,7 @@ test "a struck foot's boot stands on the surface, and nothing in the air touches
   part = act.part(role)
   for frame in 0..story.act_frames {
     posed = act.pose(role, frame)
-    var drawn = draw_whole(part.runner, posed)
+    drawn = draw_whole(part.runner, posed)
     for side, steps in part.steps {
       if steps[frame] is :firm(_) {
         expect drawn.at(pixel(posed.legs[side].tip.x), surface) == ink
@@ -96,15 +96,19 @@ test "a struck foot's boot stands on the surface, and nothing in the air touches
 
     feet = [part.steps[0][frame], part.steps[1][frame]]
     expect row_of(drawn, surface).is_empty() == feet.all(foot => foot is :aloft(_))
-    if feet.any(foot => foot is :sunk(_)) {
-      expect not row_of(drawn, surface + 1).is_empty()
-      continue
-    }
+    expect row_of(drawn, surface + 1).is_empty() == feet.all(foot => foot is not :sunk(_))
+  }
+}
 
-    // A crouching carrot's root grazes the surface, which puts one pixel of its outline under it.
-    root = posed.stance.trunk.row(part.runner.body.height)
-    if part.runner.kind is :carrot { drawn.set(pixel(root.x), surface + 1, none) }
-    expect row_of(drawn, surface + 1).is_empty()
+// This draws only the frame in which it's lowest, so it can try many more seeds than the test
+// above.
+test "no part of a rescuer goes under the surface, however low it bends" (seed: Int) {
+  pair = vegetable.grow_pair(seed)
+  for sinker in Build.all {
+    act = Act(pair, sinker)
+    poses = List.filled_by(story.act_frames, frame => act.pose(:rescuer, frame))
+    lowest = poses.max_by(posed => posed.stance.trunk.top) else panic("an act has frames")
+    expect row_of(draw_whole(act.rescuer.runner, lowest), surface + 1).is_empty()
   }
 }
 
