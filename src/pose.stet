@@ -172,8 +172,9 @@ pub fn spacing(straggler: Vegetable, rescuer: Vegetable) -> direction.Spacing {
   upright_drop = rescuer.shoulder_height() + highest_bounce - floating
 
   // A tall rescuer has to jog with bent knees to get its hand down far enough, but not so bent
-  // that its belly touches the pool.
-  crouch = min(max(upright_drop - arms * 4 / 5, 0), vegetable.stance(rescuer.leg) - 7)
+  // that its belly or its root touches the pool.
+  lowest_hips = if rescuer.kind.has_root { 8 } else { 7 }
+  crouch = min(max(upright_drop - arms * 4 / 5, 0), vegetable.stance(rescuer.leg) - lowest_hips)
 
   // By the end of the pull, a tall straggler is well above a short rescuer.
   rise = straggler.shoulder_height() - rescuer.shoulder_height() + 2 * highest_bounce
