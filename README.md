@@ -30,7 +30,8 @@ leg. They stop at the state of each foot. Drawing it there is only tested.
 - A foot that lands hard stays on the surface, and one that lands softly goes in. That holds in every
   frame of the story too.
 - A foot that's left down for more than four frames sinks. Without a friend, it keeps going down
-  until it floats. Nowhere in the story is a foot on the surface for five frames in a row.
+  until it floats. Nowhere in the story is a foot on the surface for five frames in a row, and nowhere
+  does one sink by as much as a pixel in a frame.
 - Each vegetable gets the slowest of the four gaits that its weight and legs can keep up, and that
   footwork repeats exactly every 24 frames.
 - The rescuer never sinks, and never hovers. Each of its feet strikes the pool in time with its gait,

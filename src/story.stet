@@ -138,6 +138,11 @@ pub fn footsteps(load: Load, leg: gait.LegLength, role: Role, side: Side) -> Lis
 
   claim every foot in result { foot.depth() <= load.floats_at }
 
+  // It sinks slowly, by less than a pixel a frame.
+  claim every frame in 1..result.size {
+    result[frame].depth() < result[frame - 1].depth() + pool.depth_per_pixel
+  }
+
   // The script can't overrule the pool.
   claim every frame in 1..result.size { obeys_pool(result[frame - 1], result[frame], load.weight) }
 
@@ -152,6 +157,9 @@ pub fn footsteps(load: Load, leg: gait.LegLength, role: Role, side: Side) -> Lis
     }
 
     invariant every past in 1..steps.size { obeys_pool(steps[past - 1], steps[past], load.weight) }
+    invariant every past in 1..steps.size {
+      steps[past].depth() < steps[past - 1].depth() + pool.depth_per_pixel
+    }
 
     proof stays_on_script(foot, gait, load, role, side, frame)
     foot = foot.after(script(gait, load, role, side, frame), load)
