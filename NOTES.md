@@ -6,7 +6,17 @@
 - A loop can't join if someone is still going down in it. So a vegetable sinks until it floats, with
   its face clear of the pool, and the loop in which it waits for a hand comes after that.
 - The spec doesn't say what may cross the edge of a frame. The butterfly does, since it has to come
-  from somewhere, so a game that uses a cutout sees it cut off at the top for a few frames.
+  from somewhere, so a game that uses a cutout sees it cut off at the top for six frames of each
+  telling. It could fade in and out instead.
+- Should hands stay joined after the pop? In about one seed in four, the one who's pulled free flies
+  out of reach, and they part by up to 8 pixels before they meet again. Holding on would take a lower
+  flight, and so shorter strings.
+- Should knees and elbows move smoothly within a row? Bones keep their lengths, so a joint snaps across
+  by up to 18 pixels when it changes sides: at a turn, at the stop and just before the hug. A quick
+  stamp moves a knee nearly as far. Easing them would mean drawing limbs shorter for a few frames.
+- What should a run leave if it fails or is killed while saving? Each file is whole, but the sheet may
+  be new and the other two old, until it's run again. Removing the old files first would prevent that,
+  but then a full disk would lose them.
 
 ## Rules that must always hold
 1. A foot that lands hard stays on the surface.

@@ -52,6 +52,7 @@ can't panic.
 ## What's only tested
 These are tested on generated seeds.
 - Feet are drawn on, over or under the surface as the model says, and a floating face stays dry.
+  Nothing goes under the surface unless its owner has a foot stuck.
 - The packet prints the depths that the sheet shows, and they can still be read once it has aged.
 - Loops come back to their first frame pixel for pixel, and so does the whole sheet.
 - From one row to the next, no head, hand, foot, joint or leaf tip goes more than a few pixels further
@@ -61,13 +62,17 @@ These are tested on generated seeds.
   Knees and elbows aren't held to anything there.
 - Arms, legs and leaves keep their lengths, and bodies keep their widths. In every frame, the finished
   figure shows each marking that its face, arms and boots don't cover. Only its friend, the lip of
-  the pool or a flourish such as a heart comes in front of that.
+  the pool or a flourish such as a heart comes in front of that. The stout one never hides the slight
+  one's body.
 - The rescuer jogs on the spot while it holds out a hand, and their hands stay joined in the pull.
+  They may part in the flight that follows.
 - In a cutout, nothing touches the edge of a frame but the butterfly, which comes and goes over the top.
 
 These are tested on a few small seeds, since a whole sheet is slow to draw.
 - sheet.json agrees with the sheet on the size of a frame, the surface row, which rows loop, and who
   is the straggler and who the rescuer.
 - The command saves the pictures of the seed that it was given, with the right PPM headers.
+
+That two runs into one folder don't mix their files is tested with small stand-ins for the pictures.
 
 That the names and the advice fit on the packet is checked as they're printed.
