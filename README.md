@@ -24,6 +24,9 @@ in bold are loops, which can be played any number of times before going on. In t
 the stout one sinks. In the last nine they run back the other way, and the slight one does. The last
 row leads into the first.
 
+Each file is saved whole, but a run that fails or is killed may leave files of two seeds in the
+folder, until it's run again.
+
 ## What's proved
 These are about the model of the pool that the frames are drawn from, for every weight and length of
 leg. They stop at the state of each foot. Drawing it there is only tested.
