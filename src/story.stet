@@ -59,7 +59,7 @@ pub fn stride_frame(gait: Gait, side: Side, frame: Frame) -> Size {
   frame + side * gait.cadence.step
 }
 
-fn script(gait: Gait, load: Load, role: Role, side: Side, frame: Frame) -> Move {
+pub fn script(gait: Gait, load: Load, role: Role, side: Side, frame: Frame) -> Move {
   running = gait.move_at(stride_frame(gait, side, frame))
   if role is :rescuer or frame < stop_frame or frame >= landing_frame(gait) { return running }
   is_planted = gait.phase(stride_frame(gait, side, stop_frame)) == 0
@@ -87,7 +87,7 @@ spec fn is_running(gait: Gait, role: Role, frame: Frame) -> Bool {
 
 // A running foot is on the surface for the first frames of each stride, and in the air for the
 // rest.
-spec fn keeps_time(foot: Foot, cadence: gait.Cadence, side: Side, frame: Frame) -> Bool {
+pub spec fn keeps_time(foot: Foot, cadence: gait.Cadence, side: Side, frame: Frame) -> Bool {
   is_down = (frame + side * cadence.step) % (2 * cadence.step) < cadence.contact
   if is_down { foot is :firm(_) } else { foot is :aloft(_) }
 }
@@ -96,7 +96,7 @@ spec fn keeps_time(foot: Foot, cadence: gait.Cadence, side: Side, frame: Frame) 
 const stuck_frame = set_down_frame + pool.longest_firmness
 
 // A hard landing stays up. Nothing else puts a foot on the surface, and its time there runs out.
-spec fn obeys_pool(before: Foot, after: Foot, weight: pool.Weight) -> Bool {
+pub spec fn obeys_pool(before: Foot, after: Foot, weight: pool.Weight) -> Bool {
   match (before, after) {
     (:aloft(fall), :sunk(_)) => weight * fall < pool.hard_blow
     (:aloft(fall), :firm(left)) => weight * fall >= pool.hard_blow and left < pool.longest_firmness
