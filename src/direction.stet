@@ -18,7 +18,7 @@ pub type Mood =
   | delighted
   | blissful
 
-pub type Gesture = pump | ponder | dangle | throw_up | offer | grope | hold | embrace
+pub type Gesture = pump | ponder | dangle | throw_up | offer | grope | beckon | hold | embrace
 
 // How far the hands have got, from 0 to 1, on their way from an earlier gesture.
 pub data Change { from: Gesture, progress: F64 }
@@ -40,6 +40,7 @@ pub data Cue {
 pub data Spacing { reach: F64, crouch: F64, hug: F64 }
 
 pub const running_speed = 3.0
+pub const lean_per_speed = 0.03
 
 // Where the straggler runs, and then sinks. The rescuer runs as far on the other side of the
 // middle.
@@ -59,7 +60,7 @@ pub fn ease(keys: [(F64, F64)], time: F64) -> F64 {
 }
 
 // Returns the distance that's covered by going steadily from rest to one pixel a frame.
-fn run_up(time: F64, start: F64, frames: F64) -> F64 {
+pub fn run_up(time: F64, start: F64, frames: F64) -> F64 {
   gone = time - start
   if gone <= 0 { return 0 }
   if gone < frames { gone * gone / (2 * frames) } else { gone - frames / 2 }
@@ -128,16 +129,20 @@ fn gesture_at(role: Role, frame: Int) -> Gesture {
   if role is :straggler { straggler_acting(frame).1 } else { rescuer_acting(frame).1 }
 }
 
-// A new gesture takes a few frames, so that the hands don't jump. The grip is the exception: the
-// hands have all but met by then, and have to be joined when the pull begins.
-fn change_at(role: Role, frame: Frame) -> Change {
-  gesture = gesture_at(role, frame)
-  if gesture is :hold { return Change { from: gesture, progress: 1 } }
-  recent = List.filled_by(change_frames, ago => gesture_at(role, frame - ago))
+// A new gesture takes a few frames, so that the hands don't jump.
+pub fn gradual_change(frame: Int, gesture_in: fn(Int) -> Gesture) -> Change {
+  recent = List.filled_by(change_frames, ago => gesture_in(frame - ago))
   Change {
     from: recent[change_frames - 1],
-    progress: F64(recent.count(each => each == gesture)) / F64(change_frames),
+    progress: F64(recent.count(each => each == recent[0])) / F64(change_frames),
   }
+}
+
+// The grip is sudden: the hands have all but met by then, and have to be joined when the pull
+// begins.
+fn change_at(role: Role, frame: Frame) -> Change {
+  if gesture_at(role, frame) is :hold { return Change { from: :hold, progress: 1 } }
+  gradual_change(frame, earlier => gesture_at(role, earlier))
 }
 
 pub fn cue(role: Role, spacing: Spacing, frame: Frame) -> Cue {
@@ -154,7 +159,7 @@ pub fn cue(role: Role, spacing: Spacing, frame: Frame) -> Cue {
         x,
         speed,
         facing: if frame < 198 { 1 } else { -1 },
-        lean: lean + speed * 0.03,
+        lean: lean + speed * lean_per_speed,
         crouch: 0,
         droop: ease([(52, 0), (88, 1), (121, 1), (146, 0)], time),
         toss: -closeness,
@@ -182,7 +187,7 @@ pub fn cue(role: Role, spacing: Spacing, frame: Frame) -> Cue {
         x,
         speed,
         facing: if frame < turn_frame { 1 } else { -1 },
-        lean: lean + speed * 0.03,
+        lean: lean + speed * lean_per_speed,
         crouch: ease([(86, 0), (95, spacing.crouch), (130, spacing.crouch), (144, 0)], time),
         droop: 0,
         toss: closeness,

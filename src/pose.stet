@@ -124,9 +124,11 @@ fn aim(
   match (gesture, is_leading) {
     (:ponder, true) => trunk.row(runner.face_row + 10) + point(out * 4, 0)
     (:ponder | :dangle, _) => root + point(out * 6, F64(length) - 4)
-    (:throw_up, _) | (:grope, false) => root + point(out * (6 + 1.5 * wave), 4 - F64(length))
+    (:throw_up, _) | (:grope | :beckon, false) =>
+      root + point(out * (6 + 1.5 * wave), 4 - F64(length))
     (:offer, true) => meeting + point(-out, -4)
     (:grope, true) => root.mix(meeting, 0.8 + 0.12 * wave) + point(0, -1)
+    (:beckon, true) => root.mix(meeting, 0.9 + 0.1 * (tau * F64(frame % 12) / 12).cos())
     (:hold, true) => meeting
     (:offer | :hold, false) => root + point(out * 10, 2 * swing - 6)
     (:embrace, true) =>
