@@ -41,8 +41,9 @@
 - Bones keep their lengths, so within a row a knee or an elbow may snap across by up to 18 pixels.
 - In the story's flight after the pop, joined hands may part by up to 8 pixels before they meet again.
   In a solo rescue the two let go in mid-flight, and the rescuer backs away to leave room.
-- A solo companion sinks, and is pulled free, at the story's pace. So sink, pull and pop_free need two
-  rows each, and every other move one.
+- A solo companion stops, sinks and is pulled free at the story's pace. So sink takes three rows, pull
+  and pop_free two, and every other move one. To sink in two, it would have to stop dead on the join
+  with the jog, which breaks rule 9.
 - A solo sheet has no hearts, question marks or exclamation marks.
 - A cutout keeps the shadows, ripples, strings and hearts. The packet is the same either way.
 - The exit code is 2 for a wrong command line, and 1 if a file can't be saved.

@@ -3,25 +3,23 @@ import ./act { Act }
 import ./canvas { Point }
 import ./catalog { Build }
 import ./foliage
-import ./story { Frame, Role, act_frames, scene_frames }
-import ./vegetable
+import ./pose { Pose }
+import ./story { Role, act_frames, scene_frames }
+import ./vegetable { Vegetable }
 
 // The longest stride takes this many frames, so they show every step of any gait.
 const stride_frames = 12
 
-fn leaf_tips(act: Act, role: Role, frame: Frame) -> List<Point> {
-  runner = act.part(role).runner
-  stance = act.pose(role, frame).stance
+pub fn leaf_tips(runner: Vegetable, posed: Pose) -> List<Point> {
   List.filled_by(runner.leaves.size, index => {
     leaf = runner.leaves[index]
-    foliage.spine(runner, stance, leaf, index)[leaf.length - 1]
+    foliage.spine(runner, posed.stance, leaf, index)[leaf.length - 1]
   })
 }
 
 // Returns where the head, each joint and the tip of each leaf are.
-fn landmarks(act: Act, role: Role, frame: Frame) -> List<Point> {
-  posed = act.pose(role, frame)
-  var points = leaf_tips(act, role, frame)
+pub fn landmarks(runner: Vegetable, posed: Pose) -> List<Point> {
+  var points = leaf_tips(runner, posed)
   points.push(posed.stance.trunk.row(0))
   for limbs in [posed.arms, posed.legs] {
     for limb in limbs { points.extend([limb.root, limb.joint, limb.tip]) }
@@ -46,18 +44,8 @@ fn farthest_travel(track: [List<Point>], landmark: Int, first_frame: Int) -> F64
   farthest
 }
 
-// A loop's own join is the same step as its join with the next row, which shot.tests shows.
-test "every part crosses from row to row as it moves on either side of the join" (
-  seed: Int,
-  build: Build,
-) {
-  pair = vegetable.grow_pair(seed)
-  var track = List<List<Point>>()
-  for sinker in Build.all {
-    act = Act(pair, sinker)
-    for frame in 0..act_frames { track.push(landmarks(act, act.role_of(build), frame)) }
-  }
-
+// The track has the landmarks of each frame, for rows that come round to where they began.
+pub fn expect_smooth_joins(track: [List<Point>]) {
   for last in scene_frames - 1..track.size by scene_frames {
     for landmark in 0..track[0].size {
       before = farthest_travel(track, landmark, last - stride_frames)
@@ -71,6 +59,23 @@ test "every part crosses from row to row as it moves on either side of the join"
       expect across <= min(before, after) + 4
     }
   }
+}
+
+// A loop's own join is the same step as its join with the next row, which shot.tests shows.
+test "every part crosses from row to row as it moves on either side of the join" (
+  seed: Int,
+  build: Build,
+) {
+  pair = vegetable.grow_pair(seed)
+  var track = List<List<Point>>()
+  for sinker in Build.all {
+    act = Act(pair, sinker)
+    for frame in 0..act_frames {
+      track.push(landmarks(pair.of(build), act.pose(act.role_of(build), frame)))
+    }
+  }
+
+  expect_smooth_joins(track)
 }
 
 // Feet stamp and leaves whip, so within a row they may go a long way in one frame.
@@ -87,8 +92,8 @@ test "in one frame, a foot goes no more than a leg's length, and a leaf less tha
       expect (legs[side].tip - leg.tip).length() <= F64(runner.leg)
     }
 
-    tips = leaf_tips(act, role, frame + 1)
-    for index, tip in leaf_tips(act, role, frame) {
+    tips = leaf_tips(runner, act.pose(role, frame + 1))
+    for index, tip in leaf_tips(runner, act.pose(role, frame)) {
       expect (tips[index] - tip).length() <= 0.75 * F64(runner.leaves[index].length)
     }
   }

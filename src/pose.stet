@@ -39,6 +39,11 @@ pub data Stance { cue: Cue, frame: Frame, feet: [Foot; 2], trunk: Trunk }
 
 pub data Pose { stance: Stance, legs: [Limb; 2], arms: [Limb; 2] }
 
+// Returns the arm on the side that it faces.
+pub fn Pose.leading_arm(self) -> Limb {
+  @arms[if @stance.cue.facing > 0 { 1 } else { 0 }]
+}
+
 const highest_bounce = 3
 
 // Returns how far the hips are above their standing height, in each frame of a step.

@@ -39,10 +39,9 @@ pub fn draw(act: Act, frame: Frame, garden: Garden?) -> Canvas {
 fn reach_across(edit picture: Canvas, act: Act, frame: Frame) {
   stout = act.part(act.role_of(:stout))
   posed = act.pose(stout.role, frame)
-  cue = posed.stance.cue
-  if cue.gesture is :offer | :grope | :hold {
+  if posed.stance.cue.gesture is :offer | :grope | :hold {
     var layer = Canvas(frame_width, pose.surface)
-    figure.draw_arm(edit layer, stout.runner, posed.arms[if cue.facing > 0 { 1 } else { 0 }])
+    figure.draw_arm(edit layer, stout.runner, posed.leading_arm())
     slight = act.part(act.role_of(:slight))
     layer.erase(figure.draw_bare(slight.runner, act.pose(slight.role, frame).stance))
     picture.stamp(layer, 0, 0)

@@ -59,7 +59,7 @@ pub fn stride_frame(gait: Gait, side: Side, frame: Frame) -> Size {
   frame + side * gait.cadence.step
 }
 
-pub fn script(gait: Gait, load: Load, role: Role, side: Side, frame: Frame) -> Move {
+fn script(gait: Gait, load: Load, role: Role, side: Side, frame: Frame) -> Move {
   running = gait.move_at(stride_frame(gait, side, frame))
   if role is :rescuer or frame < stop_frame or frame >= landing_frame(gait) { return running }
   is_planted = gait.phase(stride_frame(gait, side, stop_frame)) == 0

@@ -1,41 +1,19 @@
-// The moves, as told by the feet. As in the story, a script says only what each foot tries to do,
-// and the pool decides what becomes of it.
-import ../gait { Gait, LegLength, solve }
+// The moves, as told by the feet. Each is a piece of the story's footwork, so the pool has already
+// decided what becomes of them.
+import ../gait { LegLength }
 import ../pool { Foot, Load }
-import ../story { Side, keeps_time, obeys_pool }
-import ./moves { Frame, Move, in_story }
-
-fn script(gait: Gait, load: Load, move: Move, side: Side, frame: Frame) -> pool.Move {
-  if move is :sink | :wait { return :press }
-  story.script(gait, load, move.role(), side, in_story(frame))
-}
-
-// Returns a foot in the first frame of a loop.
-fn opening(gait: Gait, load: Load, move: Move, side: Side) -> Foot {
-  if move is :wait { return :sunk(load.floats_at) }
-  Foot.aloft(gait.lift).after(script(gait, load, :jog, side, 0), load)
-}
+import ../story { Side }
+import ./moves { Frame, Move }
 
 // Returns what has become of one foot in each frame of a move, and in the frame after it.
 pub fn footsteps(load: Load, leg: LegLength, move: Move, side: Side) -> List<Foot> {
-  gait = solve(load.weight, leg)
-  var foot = opening(gait, load, move.from, side)
-  var steps: List<Foot> = [foot]
-  for frame in 1..move.frames() + 1 {
-    foot = foot.after(script(gait, load, move, side, frame), load)
-    steps.push(foot)
-  }
-
-  steps
+  whole = story.footsteps(load, leg, move.role, side)
+  copy whole[move.in_story(0)..=move.in_story(move.frames())]
 }
 
-// Returns for how many frames before this one a foot has been on the surface. No move ends with a
-// foot there, so the count never runs on from the move before.
-pub fn frames_down(steps: [Foot], frame: Frame) -> Int {
-  last_off = steps[..frame].find_last_where(foot => foot is not :firm(_)) else return frame
-  frame - 1 - last_off
-}
-
+// Whether a foot comes down in this frame, hard or softly. No move ends with a foot on the surface,
+// so one that's there in the first frame has just landed.
 pub fn is_footfall(steps: [Foot], frame: Frame) -> Bool {
-  steps[frame] is :firm(_) and frames_down(steps, frame) == 0
+  if frame == 0 { return steps[0] is :firm(_) }
+  steps[frame - 1] is :aloft(_) and steps[frame] is not :aloft(_)
 }

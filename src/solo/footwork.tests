@@ -15,7 +15,7 @@ test "along any chain, a hard landing stays up, a lingering foot sinks, and foot
   side: Side,
   choices: List<u8>,
 ) {
-  var before = Foot.aloft(solve(load.weight, leg).lift), lingered = 0
+  var before = Foot.aloft(gait.solve(load.weight, leg).lift), lingered = 0
   for move in chain(choices) {
     steps = footsteps(load, leg, move, side)
     for frame in 0..move.frames() {
@@ -23,7 +23,7 @@ test "along any chain, a hard landing stays up, a lingering foot sinks, and foot
       has_landed = before is :aloft(_) and foot is not :aloft(_)
       expect is_footfall(steps, frame) == has_landed
       if has_landed {
-        expect load.weight * before.height() >= pool.hard_blow and foot is :firm(_)
+        expect (foot is :firm(_)) == (load.weight * before.height() >= pool.hard_blow)
       }
 
       lingered = if foot is :aloft(_) { 0 } else { lingered + 1 }
@@ -45,10 +45,8 @@ test "each move leaves a foot where the next one finds it" (
   }
 }
 
-test "a beet pulls up with a stamp of each foot, and needs both rows to sink" {
+test "a beet needs all three rows to sink" {
   beet = Load { weight: 90, floats_at: 19 * pool.depth_per_pixel }
-  side = each(0, 1)
-  steps = footsteps(beet, 12, :sink, side)
-  expect is_footfall(steps, side)
-  expect steps[24].depth() < beet.floats_at and steps[47].depth() == beet.floats_at
+  steps = footsteps(beet, 12, :sink, each(0, 1))
+  expect steps[48].depth() < beet.floats_at and steps[71].depth() == beet.floats_at
 }

@@ -3,22 +3,24 @@ import ../story { Role, Scene, scene_frames }
 
 // Each move sets out from the first frame of one loop, and leads to the first frame of another. So
 // however moves are chained, every join is a step into the first frame of a loop.
-pub table Move | rows: Int | from: Move | to: Move {
-  run          | 1         | :run       | :run
-  slow         | 1         | :run       | :jog
-  jog          | 1         | :jog       | :jog
-  start        | 1         | :jog       | :run
-  turn         | 1         | :jog       | :jog
-  offer        | 1         | :jog       | :reach
-  reach        | 1         | :reach     | :reach
-  pull         | 2         | :reach     | :jog
-  sink         | 2         | :jog       | :wait
-  wait         | 1         | :wait      | :wait
-  pop_free     | 2         | :wait      | :jog
+//
+// Its feet do what that role's do in the story, from the start of that scene.
+pub table Move | rows: Int | from: Move | to: Move | role: Role | scene: Scene {
+  run          | 1         | :run       | :run     | :rescuer   | :reach
+  slow         | 1         | :run       | :jog     | :rescuer   | :reach
+  jog          | 1         | :jog       | :jog     | :rescuer   | :reach
+  start        | 1         | :jog       | :run     | :rescuer   | :reach
+  turn         | 1         | :jog       | :jog     | :rescuer   | :reach
+  offer        | 1         | :jog       | :reach   | :rescuer   | :reach
+  reach        | 1         | :reach     | :reach   | :rescuer   | :reach
+  pull         | 2         | :reach     | :jog     | :rescuer   | :pull
+  sink         | 3         | :jog       | :wait    | :straggler | :hesitate
+  wait         | 1         | :wait      | :wait    | :straggler | :reach
+  pop_free     | 2         | :wait      | :jog     | :straggler | :pull
 }
 
 // A frame of a move. The one after a move's last is the moment at which the next move begins.
-pub type Frame = Int where 0 <= it <= 2 * scene_frames
+pub type Frame = Int where 0 <= it <= 3 * scene_frames
 
 pub fn Move.frames(self) -> Frame { @rows * scene_frames }
 
@@ -31,15 +33,7 @@ pub fn Move.may_follow(self, earlier: Move) -> Bool {
   if earlier.is_loop() { @from == earlier } else { self == earlier.to }
 }
 
-// As in the story, whoever keeps running is the rescuer.
-pub fn Move.role(self) -> Role {
-  if self is :sink | :wait | :pop_free { :straggler } else { :rescuer }
-}
-
-// Returns the frame of the story that keeps time with this frame of a move. Every row starts on the
-// same foot, so any would do for a gait. This one also times the heaves, the flight and the
-// strings.
-pub fn in_story(frame: Frame) -> story.Frame { Scene.pull.start() + frame }
+pub fn Move.in_story(self, frame: Frame) -> story.Frame { @scene.start() + frame }
 
 pub table Way | heading: Int {
   right       | 1

@@ -44,9 +44,11 @@ table acting(move: Move, frame: Int) -> (Mood, Gesture) {
   :pull     | 2..=25  => (:straining, :hold)
   :pull     | 26..=35 => (:delighted, :hold)
   :pull     | 36..=45 => (:delighted, :pump)
-  :sink     | 2..=11  => (:puzzled, :dangle)
-  :sink     | 12..=38 => (:dismayed, :throw_up)
-  :sink     | 39..=48 => (:anxious, :beckon)
+  :sink     | 4..=11  => (:curious, :pump)
+  :sink     | 12..=25 => (:curious, :ponder)
+  :sink     | 26..=35 => (:puzzled, :ponder)
+  :sink     | 36..=62 => (:dismayed, :throw_up)
+  :sink     | 63..=72 => (:anxious, :beckon)
   :wait     | _       => (:anxious, :beckon)
   :pop_free | 0       => (:anxious, :beckon)
   :pop_free | 1..=23  => (:straining, :hold)
@@ -79,7 +81,7 @@ fn bend(move: Move, time: F64) -> F64 {
 
 fn droop(move: Move, time: F64) -> F64 {
   match move {
-    :sink => ease([(4, 0), (26, 0.9), (44, waiting_droop)], time)
+    :sink => ease([(28, 0), (52, 0.9), (68, waiting_droop)], time)
     :wait => waiting_droop
     :pop_free => ease([(1, waiting_droop), (26, 0)], time)
     else => 0
@@ -90,7 +92,7 @@ fn toss(move: Move, time: F64) -> F64 {
   match move {
     :turn => ease([(4, 0), (13, 0.7), (22, 0)], time)
     :pull => ease([(25, 0), (33, -1.5), (38, -1.5), (46, 0)], time)
-    :sink => ease([(26, 0), (42, waiting_toss)], time)
+    :sink => ease([(50, 0), (66, waiting_toss)], time)
     :wait => waiting_toss
     :pop_free => ease([(34, waiting_toss), (46, 0)], time)
     else => 0
