@@ -2,6 +2,7 @@ import ../canvas { Point }
 import ../motion { expect_smooth_joins, landmarks, leaf_tips }
 import ../vegetable
 import ./moves { Way }
+import ../story
 
 // So a chain can have no join but those into and out of a loop, which the next test tries.
 test "each move ends in the pose that the next begins in" (seed: Int, build: Build) {
@@ -86,4 +87,68 @@ test "within a move, nothing goes further in a frame than it may in the story" (
       }
     }
   }
+}
+
+test "a foot that's down never slides more than 2 pixels from where it landed" (
+  seed: Int,
+  build: Build,
+  side: story.Side,
+) {
+  pair = vegetable.grow_pair(seed)
+  var anchor = 0, landed: Int? = none
+  for action in round_trip() {
+    clip = Clip(pair, build, action)
+    for frame in 0..action.move.frames() {
+      anchor += clip.own.advance(frame)
+      sole = clip.pose(frame).legs[side].tip
+      place = anchor + pixel(sole.x)
+      landed = if pixel(sole.y) < pose.surface { none } else { landed else place }
+      if landed is some(first) { expect (place - first).abs() <= 2 }
+    }
+  }
+}
+
+test "each sole is on, over or under the surface, as the pool says" (seed: Int, build: Build) {
+  pair = vegetable.grow_pair(seed)
+  for action in moves.actions() {
+    clip = Clip(pair, build, action)
+    for frame in 0..action.move.frames() {
+      for side, leg in clip.pose(frame).legs {
+        match clip.own.steps[side][frame] {
+          :aloft(_) => expect pixel(leg.tip.y) < pose.surface
+          :firm(_) => expect pixel(leg.tip.y) == pose.surface
+          :sunk(_) => expect pixel(leg.tip.y) > pose.surface
+        }
+      }
+    }
+  }
+}
+
+// Returns the pixel of the leading hand, in a world where the move began with its anchor here.
+fn hand_in_world(clip: Clip, anchor: Int, frame: Frame) -> Point {
+  hand = clip.pose(frame).leading_arm().tip
+  canvas.point(F64(anchor + clip.own.gone(frame) + pixel(hand.x)), F64(pixel(hand.y)))
+}
+
+fn expect_joined_hands(seed: Int, sinker: Build, way: Way) {
+  pair = vegetable.grow_pair(seed)
+  stuck = Clip(pair, sinker, Action { move: :pop_free, way })
+  helper = Clip(pair, sinker.other(), Action { move: :pull, way: way.opposite() })
+  distance = rescue_distance(pair, sinker) * way.heading
+  freed = stuck.own.steps[0].find_where(foot => foot is :aloft(_)) else panic("it's never free")
+  for frame in 0..=freed {
+    expect (hand_in_world(stuck, 0, frame) - hand_in_world(helper, distance, frame)).length() <= 2
+  }
+}
+
+test "in a rescue, the hands are joined from the first frame until it's free" (
+  seed: Int,
+  sinker: Build,
+  way: Way,
+) {
+  expect_joined_hands(seed, sinker, way)
+}
+
+test "the most unequal pairs keep hold too" {
+  expect_joined_hands(each(10, 21887), each(Build.all), each(Way.all))
 }
