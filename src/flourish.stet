@@ -3,10 +3,10 @@
 import math { tau }
 import ./act { Act }
 import ./canvas { Canvas, Color, Point, pixel, point, sprite, white }
-import ./direction { ease }
+import ./direction { Mood, ease }
 import ./face { ink }
 import ./pose { Stance, frame_height, frame_width }
-import ./story { Frame, Scene }
+import ./story { Frame, Role, Scene }
 import ./vegetable { Vegetable }
 
 const open_wings = ".##...##. #oo#.#oo# #o+o#o+o# .#oo#oo#. .#o#.#o#. ..#...#.."
@@ -32,10 +32,18 @@ pub fn butterfly(edit layer: Canvas, heading: Int, frame: Frame) {
   put(edit layer, wings, point(F64(frame_width / 2) + across * F64(heading), down))
 }
 
+fn is_sweating(runner: Vegetable, role: Role, mood: Mood) -> Bool {
+  match (role, mood) {
+    (_, :straining) | (:rescuer, :anxious) => true
+    (_, :running) => runner.gait().cadence is :patter
+    else => false
+  }
+}
+
 // Beads of sweat fly off the back of the head.
-fn sweat(edit layer: Canvas, runner: Vegetable, stance: Stance) {
+pub fn sweat(edit layer: Canvas, runner: Vegetable, role: Role, stance: Stance) {
   age = F64(stance.frame % 8)
-  if age > 5 { return }
+  if age > 5 or not is_sweating(runner, role, stance.cue.mood) { return }
   away = F64(runner.body.width / 2 + 3) + age * 1.4
   offset = point(-F64(stance.cue.facing) * away, (age - 2) * (age - 2) * 0.5 - 2)
   put(edit layer, sprite(bead, [0x3a67a8, white, 0xa8e0f5]), stance.trunk.row(2) + offset)
@@ -65,10 +73,7 @@ pub fn draw(act: Act, frame: Frame) -> Canvas {
     match (part.role, stance.cue.mood) {
       (:rescuer, :puzzled) => put(edit layer, sprite(question, [ink, white]), overhead)
       (:rescuer, :alarmed) => put(edit layer, sprite(exclamation, [ink, yellow]), overhead)
-      (_, :straining) | (:rescuer, :anxious) => sweat(edit layer, part.runner, stance)
-      (_, :running) if part.runner.gait().cadence is :patter =>
-        sweat(edit layer, part.runner, stance)
-      else => {}
+      else => sweat(edit layer, part.runner, part.role, stance)
     }
   }
 

@@ -97,24 +97,29 @@ fn draw_string(edit layer: Canvas, base: Point, top: Point, sag: F64, gap: F64) 
 
 // Returns the strings between the straggler and the place where it sank.
 pub fn strings(act: Act, frame: Frame) -> Canvas {
-  var layer = Canvas(frame_width, frame_height)
-  if not (story.grip_frame <= frame < story.Scene.hug.start()) { return layer }
   hole = act.pose(:straggler, story.grip_frame).stance.trunk.x
     + act.camera(story.grip_frame)
     - act.camera(frame)
-  runner = act.straggler.runner
+  strings_from(hole, act.straggler.runner, act.pose(:straggler, frame))
+}
+
+// `hole` is the column of this frame in which it sank.
+pub fn strings_from(hole: Int, runner: Vegetable, posed: Pose) -> Canvas {
+  frame = posed.stance.frame
+  var layer = Canvas(frame_width, frame_height)
+  if not (story.grip_frame <= frame < story.Scene.hug.start()) { return layer }
   flown = F64(max(frame - story.pop_frame, 0))
 
   // The strings draw together as they stretch. That also keeps them in the frame, since the camera
   // leaves the hole close to its side.
   gather = ease([(F64(story.pop_frame), 1), (F64(first_snap), 0.4)], F64(frame))
   apart = (F64(runner.body.width) * 0.16 + 3) * gather
-  for index, anchor in anchors(runner, act.pose(:straggler, frame)) {
+  for index, anchor in anchors(runner, posed) {
     if anchor.y > F64(surface) { continue }
     base = on_surface(F64(hole) + (F64(index) - 1.5) * apart)
 
     // The rearmost string rides highest, and is the first to go.
-    order = if act.heading > 0 { index } else { 3 - index }
+    order = if posed.stance.cue.facing > 0 { index } else { 3 - index }
     snapped = max(frame - first_snap - order, 0)
     draw_string(
       edit layer,

@@ -10,8 +10,8 @@ import ./moves { Frame, Move }
 const turn_frame = 12
 
 // Whoever waits lets its leaves wilt only so far, and away from the hand that it holds out.
-const waiting_droop = 0.55
-const waiting_toss = -0.8
+const waiting_droop = 0.45
+const waiting_toss = -1.3
 
 const reaching_lean = 0.1
 
