@@ -13,7 +13,7 @@ import ./vegetable { Pair }
 
 pub const columns = story.scene_frames
 pub const rows = 2 * story.act_frames / story.scene_frames
-const frame_milliseconds = 60
+pub const frame_milliseconds = 60
 
 type Row = Int where 0 <= it < rows
 type Column = Int where 0 <= it < columns
