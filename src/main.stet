@@ -6,6 +6,9 @@ import ./backdrop
 import ./catalog { Build }
 import ./packet
 import ./sheet
+import ./solo/atlas
+import ./solo/grid
+import ./solo/moves
 import ./sowing
 import ./vegetable { Pair }
 
@@ -14,6 +17,7 @@ data Options {
   seed: Int,         // any whole number
   folder: cli.File,  // where to save the pictures
   cutout: Bool,      // leave the scenery off the sheet, and fill its place with magenta
+  solo: Bool,        // also save a sheet for each companion alone, that a game can steer
 }
 
 Options is cli.Cli { seed as "SEED", folder as "FOLDER" }
@@ -24,8 +28,18 @@ fn introduce(pair: Pair, build: Build) -> Text {
   "{name} {runner.gait().cadence.verb} along. Sow {sowing.depth(Act(pair, build))} mm deep."
 }
 
-// The contents of the three files that a seed makes.
-data Files { sheet: List<u8>, atlas: Text, packet: List<u8> }
+fn introduce_solo(pair: Pair, build: Build) -> Text {
+  footfalls = "{atlas.footfalls_in_run(pair, build)} footfalls in a run loop"
+  "{pair.of(build).variety} alone: {moves.actions().size} moves, {footfalls}."
+}
+
+// The contents of the files that a seed makes.
+data Files { sheet: List<u8>, atlas: Text, packet: List<u8>, solos: List<SoloFiles> }
+data SoloFiles { build: Build, sheet: List<u8>, atlas: Text }
+
+fn draw_solo(pair: Pair, build: Build) -> SoloFiles {
+  SoloFiles { build, sheet: grid.draw(pair, build).ppm(), atlas: atlas.write(pair, build) }
+}
 
 fn draw(options: Options, pair: Pair) -> Files {
   garden = if options.cutout { none } else { backdrop.plant(options.seed) }
@@ -33,6 +47,7 @@ fn draw(options: Options, pair: Pair) -> Files {
     sheet: sheet.draw(pair, garden).ppm(),
     atlas: sheet.atlas(pair),
     packet: packet.draw(options.seed, pair).ppm(),
+    solos: if options.solo { Build.all.map(build => draw_solo(pair, build)) } else { [] },
   }
 }
 
@@ -44,6 +59,10 @@ fn save(folder: Path, files: Files) {
   io.save("{folder}/sheet.ppm", files.sheet)
   io.save("{folder}/sheet.json", files.atlas)
   io.save("{folder}/packet.ppm", files.packet)
+  for solo in files.solos {
+    io.save("{folder}/{solo.build.name}.ppm", solo.sheet)
+    io.save("{folder}/{solo.build.name}.json", solo.atlas)
+  }
 }
 
 fn main() -> u8 {
@@ -51,5 +70,9 @@ fn main() -> u8 {
   pair = vegetable.grow_pair(options.seed)
   save(options.folder.path(), draw(options, pair)) catch e { return io.report(1, "seedlings: {e}") }
   for build in Build.all { Console.print(introduce(pair, build)) }
+  if options.solo {
+    for build in Build.all { Console.print(introduce_solo(pair, build)) }
+  }
+
   0
 }

@@ -32,13 +32,34 @@ test "the files are the pictures of the seed that was asked for" with scenarios 
 fn save_stand_ins() -> u8 {
   options = cli.read<Options>("seedlings") catch e { return cli.report(e) }
   seed = "{options.seed}"
-  files = Files { sheet: copy seed.bytes, atlas: seed, packet: copy seed.bytes }
+  solos = Build.all
+    .filter(_ => options.solo)
+    .map(build => SoloFiles { build, sheet: copy seed.bytes, atlas: seed })
+  files = Files { sheet: copy seed.bytes, atlas: seed, packet: copy seed.bytes, solos }
   save(options.folder.path(), files) catch e { return io.report(1, "seedlings: {e}") }
   0
 }
 
 test "two runs into one folder leave the files of one seed, and not some of each" with scenarios {
   scenarios.run(save_stand_ins, autostart: false, () => check_concurrent("9 pair", "10 pair"))
+}
+
+test "nor do two runs mix their solo files" with scenarios {
+  scenarios.run(save_stand_ins, autostart: false, () => {
+    check_concurrent("9 pair --solo", "10 pair --solo")
+  })
+}
+
+test "with --solo, each companion's own sheet and JSON are saved too" with scenarios {
+  set_time_limit(120s)
+  with_tool(() => {
+    expect run_command("9 pair --solo").exit_code == 0
+    pair = vegetable.grow_pair(9)
+    for (name, build) in [("stout", Build.stout), ("slight", Build.slight)] {
+      expect read_file_bytes("pair/{name}.ppm") == grid.draw(pair, build).ppm()
+      expect read_file("pair/{name}.json") == atlas.write(pair, build)
+    }
+  })
 }
 
 test "it needs a whole number and a folder" with scenarios {

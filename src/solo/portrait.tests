@@ -1,6 +1,5 @@
 import ../canvas { pixel }
 import ../catalog { Build }
-import ../face
 import ../foliage
 import ../pose { surface }
 import ../vegetable
