@@ -27,6 +27,64 @@ row leads into the first.
 Each file is saved whole, but a run that fails or is killed may leave files of two seeds in the
 folder, until it's run again.
 
+## A sheet for each companion
+`./seedlings 9 pair --solo` also saves stout.ppm, stout.json, slight.ppm and slight.json, and prints:
+
+    Crimson Alderman alone: 22 moves, 4 footfalls in a run loop.
+    Sugar Skitter alone: 22 moves, 12 footfalls in a run loop.
+
+The usual three files are the same either way. A run without `--solo` leaves any solo files alone,
+even another seed's.
+
+Each sheet is a cutout of one companion, in 30 rows of 24 frames. It stays over one anchor, which the
+game moves. Each move is drawn both ways, as in `run_right` and `run_left`, so don't flip a frame.
+
+| Move (loops in bold) | Rows | What it shows | What may follow |
+|-|-|-|-|
+| **run** | 1 | its own gait, at 3 pixels a frame | run, slow |
+| slow | 1 | slowing to a jog | jog |
+| **jog** | 1 | jogging on the spot | jog, start, turn, offer, sink |
+| start | 1 | getting up to speed | run |
+| turn | 1 | turning round from the way named | jog, facing the other way |
+| offer | 1 | putting out a hand | reach |
+| **reach** | 1 | jogging with a hand held out | reach, pull |
+| pull | 2 | hauling its friend free, and backing away | jog |
+| sink | 3 | stopping, and sinking to the packet's depth | wait |
+| **wait** | 1 | floating, with a hand out | wait, pop_free |
+| pop_free | 2 | being pulled free on strings, and landing at a jog | jog |
+
+### The JSON
+Each `x` and `y` is a pixel of the frame, counted from 0 at its top left.
+
+| Field | What it is |
+|-|-|
+| `frame_width`, `frame_height`, `columns`, `frame_milliseconds`, `surface_y` | As in sheet.json |
+| `variety` | The companion's name |
+| `anchor` | The `x` and `y` to draw at its place on the surface of the game's pool |
+| `rescue_distance` | How far in front of this one's anchor its friend's must be, when this one has sunk |
+| `moves` | The 22 moves |
+| A move's `name`, `loops`, `next` | Its name, whether it loops, and the names of those that may follow its last frame |
+| A move's `row`, `frame_count` | Its first row, from 0, and how many frames it has. They run on into the rows below |
+| A move's `frames` | One for each frame, in order |
+| A frame's `dx` | Whole pixels to move the anchor right before showing it, or left if negative |
+| A frame's `hand` | The `x` and `y` of the middle of the hand on the side that it faces. Halfway through a turn, that becomes the other hand |
+| A frame's `soles` | Two, first for the hip on the picture's left. Each has an `x`, a `y`, a `state` and a `footfall` |
+| A sole's `state` | `air`, `surface` or `sunk`. The pool hides a sunk sole, whose `y` may be below the frame |
+| A sole's `footfall` | True in the frame where it comes down. In sink, a tiny one's last step is too soft to hold, so that sole is already `sunk` |
+
+### Playing a rescue
+Every move is a whole number of rows, so two companions that start together always end rows together.
+1. One plays `sink_right`, and then loops `wait_right`.
+2. Bring the friend to a `jog_left`, with its anchor the *sunk* one's `rescue_distance` to the right.
+   Moves cover fixed distances, so make up any odd pixels on the way, in frames where both soles are
+   in the `air`. Every step has one, and no foot slides then.
+3. The friend plays `offer_left`, and then loops `reach_left`.
+4. As both loops end, start `pop_free_right` and `pull_left` on the same tick. Apply each one's `dx` as
+   usual, and draw the slight one in front.
+5. They end up apart, and go on to `jog_right` and `jog_left`.
+
+From the other side, swap left and right.
+
 ## What's proved
 These are about the model of the pool that the frames are drawn from, for every weight and length of
 leg. They stop at the state of each foot. Drawing it there is only tested.
@@ -47,7 +105,7 @@ leg. They stop at the state of each foot. Drawing it there is only tested.
 
 These are about the pictures, for every seed. They don't say what's in a frame, or that drawing one
 can't panic.
-- The sheet is an even grid of 18 rows of 24 frames. Each cell holds exactly its own frame of the
+- The story's sheet is an even grid of 18 rows of 24 frames. Each cell holds exactly its own frame of the
   story, in reading order, and nothing from any other.
 - Each pixel is saved in its own color, and as magenta just if it's clear. No ink can be magenta: the
   compiler refuses it as a color, and mixing two inks never makes it.
@@ -75,6 +133,18 @@ These are tested on a few small seeds, since a whole sheet is slow to draw.
 - sheet.json agrees with the sheet on the size of a frame, the surface row, which rows loop, and who
   is the straggler and who the rescuer.
 - The command saves the pictures of the seed that it was given, with the right PPM headers.
+
+These are tested for the solo sheets, on generated seeds.
+- Each move ends on the picture that its followers begin with. Every join that a game may make passes
+  the same test as the story's, and movement within a move has the story's bounds.
+- A foot that's down stays within 2 pixels of where it landed, across the joins too.
+- The pictures have the hand and the soles where the JSON says, though a hand, the other boot or the
+  lip of the pool may come in front of a raised sole. Each one sinks to the packet's depth.
+- In either rescue, from either side, the hands are within 2 pixels from the first frame until it's
+  free, the strings stay rooted where it sank, and the bodies end up apart.
+- A waiting hand is clear of its owner's leaves, and nothing touches the edge of a frame.
+
+That cutting a solo sheet as its JSON says gives back every frame is tested on two sheets.
 
 That two runs into one folder don't mix their files is tested with small stand-ins for the pictures.
 
