@@ -102,6 +102,10 @@ leg. They stop at the state of each foot. Drawing it there is only tested.
   reach. Once free it stays up, and from its landing on it runs again, right through the hug.
 - A sowing depth is the deepest that either of that one's feet went, rounded up to a millimeter.
   That's the depth at which it floats, and is never nothing.
+- In every solo move, and across the join from it to any that may follow, a foot that lands hard stays
+  on the surface, and none is there for five frames in a row. No join sinks a foot or frees one, and
+  only sink, wait and pop_free have a foot in the pool. That the JSON lists just those joins, and
+  gives those states, is only tested.
 
 These are about the pictures, for every seed. They don't say what's in a frame, or that drawing one
 can't panic.
