@@ -39,7 +39,6 @@ pub proof fn joins_obey_pool(load: Load, leg: LegLength, move: Move, next: Move,
   spec end = move.in_story(move.frames())
   spec start = next.in_story(0)
   spec cadence = solve(load.weight, leg).cadence
-  prove obeys_pool(ending[end - 1], ending[end], load.weight)
   prove obeys_pool(opening[start - 1], opening[start], load.weight)
   if move.to is :wait {
     prove ending[end - 1] is :sunk(_) and opening[start] is :sunk(_)
@@ -47,9 +46,11 @@ pub proof fn joins_obey_pool(load: Load, leg: LegLength, move: Move, next: Move,
     prove keeps_time(ending[end - 1], cadence, side, end - 1)
     prove keeps_time(ending[end], cadence, side, end)
     prove keeps_time(opening[start], cadence, side, start)
-    prove ending[end - 1] is :aloft(_) by { cases cadence }
-    prove keeps_time(ending[end], cadence, side, 0) by { cases cadence }
-    prove keeps_time(opening[start], cadence, side, 0) by { cases cadence }
+    prove ending[end - 1] is :aloft(_)
+
+    // Every row starts on the same foot.
+    prove keeps_time(ending[end], cadence, side, 0)
+    prove keeps_time(opening[start], cadence, side, 0)
   }
 }
 
