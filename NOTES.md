@@ -1,10 +1,10 @@
 # Notes
 
 ## Open questions about the spec
-- The ticket doesn't say how a steered rescuer gets to exactly the rescue distance, and moves cover
-  fixed distances. So that's left to the game, which can nudge an anchor while both feet are in the air.
-- No move turns a companion that has sunk. So "from either side" is taken to mean that it may sink
-  facing either way, and its friend comes to the side that it faces.
+- `--clear` may name a color that's also an ink, such as the white of the eyes, and the ticket doesn't
+  say what happens then. Saving that ink as it is would break rule 8, and the ticket allows any six hex
+  digits. So "the companions look as they did" is taken to allow one step of blue, out of 255, in just
+  that ink. Would the owner prefer such a color to be refused?
 
 ## Rules that must always hold
 1. A foot that lands hard stays on the surface.
@@ -14,7 +14,8 @@
 5. Each character keeps its proportions and markings in every frame.
 6. Frames sit on an even grid. The edge of a frame cuts off nobody, and no string, ripple or heart.
 7. The packet's sowing depths are how far the two really sank on the sheet.
-8. A cutout's clear color is never an ink, so a game shows no holes in what's drawn.
+8. Nothing that's drawn in a cutout is saved in its clear color, whichever that is, so a game shows no
+   holes in it.
 9. Whatever chain of moves a game plays by a solo JSON file, they join as smoothly as the story's rows
    do, and a foot on the surface never slides over the pool by more than 2 pixels from where it landed.
 10. Rules 1 and 2 hold along any such chain, across the joins too.
@@ -23,6 +24,9 @@
     the friend's pull are equally long, their hands stay within 2 pixels until it's free, and their
     bodies end up apart.
 13. The usual three files are the same with or without `--solo`. A run without it leaves solo files alone.
+14. With `--clear`, each pixel of a cutout that would have been magenta is exactly the chosen color, and
+    the companions look as they did. A sheet with scenery, its JSON and the packet don't change.
+15. Without `--clear`, cutouts are magenta, and no file or printed line names a clear color.
 
 ## Other rules
 - The same seed always makes the same files. They replace any of the same names in the folder.
@@ -44,6 +48,9 @@
 - A solo companion stops, sinks and is pulled free at the story's pace. So sink takes three rows, pull
   and pop_free two, and every other move one. To sink in two, it would have to stop dead on the join
   with the jog, which breaks rule 9.
+- Moves cover fixed distances. A game makes up the odd pixels to the rescue distance while both feet
+  are in the air.
+- A sunk companion doesn't turn. Its friend comes to the side that it faces.
 - A solo sheet has no hearts, question marks or exclamation marks.
 - A cutout keeps the shadows, ripples, strings and hearts. The packet is the same either way.
 - The exit code is 2 for a wrong command line, and 1 if a file can't be saved.
