@@ -1,11 +1,14 @@
 // Pictures made of pixels, and the few ways of drawing on them. The y axis runs down.
 import vectors
 
-// PPM has no clear pixels, so they're saved in the magenta that games take to mean that.
-pub const color_key = 0xff00ff
+// 0xRRGGBB
+pub type Rgb = Int where 0 <= it <= 0xffffff
 
-// 0xRRGGBB. No ink can be the key, or a game would show holes in whatever was drawn with it.
-pub type Color = Int where 0 <= it <= 0xffffff and it != color_key
+// PPM has no clear pixels, so they're saved in a color that a game takes to mean that, its key.
+pub const default_key: Rgb = 0xff00ff
+
+// No ink can be the default key, so with that key every ink is saved just as it is.
+pub type Color = Int where 0 <= it <= 0xffffff and it != default_key
 
 type Channel = Int where 0 <= it <= 255
 pub type Percent = Int where 0 <= it <= 100
@@ -23,7 +26,7 @@ pub fn pixel(coordinate: F64) -> Int {
 
 // Returns the color that's `percent` of the way from one to the other.
 pub fn mix(from: Color, to: Color, percent: Percent) -> Color {
-  // So no mixture of two inks is ever the key.
+  // So no mixture of two inks is ever the default key.
   claim never panics
 
   red = mix_channel(from / 0x10000, to / 0x10000, percent)
@@ -212,12 +215,31 @@ spec fn saved_color(file: [u8], at: Int) -> Int {
   file[at] * 0x10000 + file[at + 1] * 0x100 + file[at + 2]
 }
 
-pub fn Canvas.ppm(self) -> List<u8> {
-  // The file ends with the pixels, each in its own color. Just the clear ones are magenta.
+// Whether two colors have the same red and green, and blues that are one step apart.
+spec fn is_next_shade(one: Int, other: Int) -> Bool {
+  one / 0x100 == other / 0x100 and (one == other + 1 or one == other - 1)
+}
+
+// An ink that happens to be the key would be a hole in a game, so it's moved by one step of blue,
+// which nobody can see.
+fn color_to_save(drawn: Color?, key: Rgb) -> Rgb {
+  ink = drawn else return key
+  if ink != key { ink } else if ink % 0x100 == 0 { ink + 1 } else { ink - 1 }
+}
+
+pub fn Canvas.ppm(self, key: Rgb = default_key) -> List<u8> {
+  // The file ends with the pixels. Just the clear ones are the key, so a game shows no holes.
   claim result.size >= 3 * @pixels.size
   claim every index, pixel in @pixels {
+    (saved_color(result, result.size - 3 * (@pixels.size - index)) == key) == (pixel is none)
+  }
+
+  // Each of the others is in its own color, or the next shade if that's the key.
+  claim every index, pixel in @pixels {
     saved = saved_color(result, result.size - 3 * (@pixels.size - index))
-    if pixel is some(color) { saved == color and saved != 0xff00ff } else { saved == 0xff00ff }
+    if pixel is some(color) {
+      if color == key { is_next_shade(saved, color) } else { saved == color }
+    }
   }
 
   var file = "P6\n{@width} {@height}\n255\n".into_bytes()
@@ -225,10 +247,10 @@ pub fn Canvas.ppm(self) -> List<u8> {
   for index, each in @pixels {
     invariant file.size == header_size + 3 * index
     invariant every done in 0..index {
-      saved_color(file, header_size + 3 * done) == (@pixels[done] else color_key)
+      saved_color(file, header_size + 3 * done) == color_to_save(@pixels[done], key)
     }
 
-    color: Int = each else color_key
+    color = color_to_save(each, key)
     file.extend([u8.wrap(color >> 16), u8.wrap(color >> 8), u8.wrap(color)])
   }
 
