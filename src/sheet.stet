@@ -6,6 +6,7 @@ import ./act { Act }
 import ./backdrop { Garden }
 import ./canvas { Canvas, Color }
 import ./catalog { Build }
+import ./clear_color { ClearColor }
 import ./pose { frame_height, frame_width }
 import ./shot
 import ./story { Scene }
@@ -90,11 +91,12 @@ data Atlas is Json {
   columns: Int,
   frame_milliseconds: Int,
   surface_y: Int,
+  clear_color: Text?,
   animations: List<Animation>,
 }
 
 // Returns the JSON that tells a game how to cut the sheet up and play it.
-pub fn atlas(pair: Pair) -> Text {
+pub fn atlas(pair: Pair, clear: ClearColor? = none) -> Text {
   var animations = List<Animation>()
   for sinker in Build.all {
     for scene in Scene.all {
@@ -114,6 +116,7 @@ pub fn atlas(pair: Pair) -> Text {
     columns,
     frame_milliseconds,
     surface_y: pose.surface,
+    clear_color: clear?.label(),
     animations,
   }
 

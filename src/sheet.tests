@@ -9,6 +9,13 @@ test "the atlas names every row once, in order" {
     == "run_1 reach_1 hug_1 run_2 reach_2 hug_2"
 }
 
+test "a chosen clear color adds one field to the atlas" {
+  pair = vegetable.grow_pair(7)
+  expect not atlas(pair).contains("clear_color")
+  expect atlas(pair, ClearColor { rgb: 0x00ff00 })
+    == atlas(pair).replace(`"animations"`, `"clear_color": "#00ff00",` + "\n" + `  "animations"`)
+}
+
 // sheet.json as a game would declare it, so that a change to one of its keys is noticed.
 data Clip is Json { name: Text, row: Int, loops: Bool, straggler: Text, rescuer: Text }
 

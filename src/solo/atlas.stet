@@ -2,6 +2,7 @@
 import json { Json }
 import ../canvas { Point, pixel }
 import ../catalog { Build }
+import ../clear_color { ClearColor }
 import ../pool { Foot }
 import ../pose { frame_height, frame_width, surface }
 import ../sheet { columns, frame_milliseconds }
@@ -32,6 +33,7 @@ data Atlas is Json {
   columns: Int,
   frame_milliseconds: Int,
   surface_y: Int,
+  clear_color: Text?,
   variety: Text,
   anchor: Spot,
   rescue_distance: Int,
@@ -70,13 +72,14 @@ fn entry(pair: Pair, build: Build, action: Action) -> Entry {
   }
 }
 
-pub fn write(pair: Pair, build: Build) -> Text {
+pub fn write(pair: Pair, build: Build, clear: ClearColor? = none) -> Text {
   atlas = Atlas {
     frame_width,
     frame_height,
     columns,
     frame_milliseconds,
     surface_y: surface,
+    clear_color: clear?.label(),
     variety: pair.of(build).variety,
     anchor: Spot { x: frame_width / 2, y: surface },
     rescue_distance: clip.rescue_distance(pair, build),

@@ -60,6 +60,14 @@ test "the file names the variety, the anchor, the loops and what may follow" {
   expect layout.strip("run_left").frames.all(step => step.dx == -3)
 }
 
+test "a chosen clear color adds one field to the file" {
+  pair = vegetable.grow_pair(9)
+  usual = write(pair, :stout)
+  expect not usual.contains("clear_color")
+  expect write(pair, :stout, ClearColor { rgb: 0x00ff00 })
+    == usual.replace(`"variety"`, `"clear_color": "#00ff00",` + "\n" + `  "variety"`)
+}
+
 test "cutting a solo sheet as its file says gives back every frame, with no cell left over" {
   set_time_limit(120s)
   (seed, build) = each((22, Build.stout), (9, Build.slight))
