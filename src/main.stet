@@ -3,7 +3,9 @@ import cli
 import io
 import ./act { Act }
 import ./backdrop
+import ./canvas { default_key }
 import ./catalog { Build }
+import ./clear_color { ClearColor }
 import ./packet
 import ./sheet
 import ./solo/atlas
@@ -14,13 +16,16 @@ import ./vegetable { Pair }
 
 // Grows two little vegetables, and runs them over a pool of cornstarch.
 data Options {
-  seed: Int,         // any whole number
-  folder: cli.File,  // where to save the pictures
-  cutout: Bool,      // leave the scenery off the sheet, and fill its place with magenta
-  solo: Bool,        // also save a sheet for each companion alone, that a game can steer
-}
+  seed: Int,           // any whole number
+  folder: cli.File,    // where to save the pictures
+  cutout: Bool,        // leave the scenery off the sheet, and fill its place with magenta
+  solo: Bool,          // also save a sheet for each companion alone, that a game can steer
+  clear: ClearColor?,  // fill every cutout with this color in place of magenta
+} where clear is none or cutout or solo, "--clear needs --cutout or --solo"
 
-Options is cli.Cli { seed as "SEED", folder as "FOLDER" }
+Options is cli.Cli {
+  seed as "SEED", folder as "FOLDER", clear as "--clear RRGGBB"
+}
 
 fn introduce(pair: Pair, build: Build) -> Text {
   runner = pair.of(build)
@@ -37,17 +42,26 @@ fn introduce_solo(pair: Pair, build: Build) -> Text {
 data Files { sheet: List<u8>, atlas: Text, packet: List<u8>, solos: List<SoloFiles> }
 data SoloFiles { build: Build, sheet: List<u8>, atlas: Text }
 
-fn draw_solo(pair: Pair, build: Build) -> SoloFiles {
-  SoloFiles { build, sheet: grid.draw(pair, build).ppm(), atlas: atlas.write(pair, build) }
+fn draw_solo(pair: Pair, build: Build, clear: ClearColor?) -> SoloFiles {
+  SoloFiles {
+    build,
+    sheet: grid.draw(pair, build).ppm(clear?.rgb else default_key),
+    atlas: atlas.write(pair, build, clear),
+  }
 }
 
 fn draw(options: Options, pair: Pair) -> Files {
   garden = if options.cutout { none } else { backdrop.plant(options.seed) }
+  sheet_clear = if options.cutout { options.clear } else { none }
   Files {
-    sheet: sheet.draw(pair, garden).ppm(),
-    atlas: sheet.atlas(pair),
+    sheet: sheet.draw(pair, garden).ppm(sheet_clear?.rgb else default_key),
+    atlas: sheet.atlas(pair, sheet_clear),
     packet: packet.draw(options.seed, pair).ppm(),
-    solos: if options.solo { Build.all.map(build => draw_solo(pair, build)) } else { [] },
+    solos: if options.solo {
+      Build.all.map(build => draw_solo(pair, build, options.clear))
+    } else {
+      []
+    },
   }
 }
 
@@ -74,5 +88,6 @@ fn main() -> u8 {
     for build in Build.all { Console.print(introduce_solo(pair, build)) }
   }
 
+  if options.clear is some(color) { Console.print("Clear color: {color.label()}.") }
   0
 }

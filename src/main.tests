@@ -84,3 +84,58 @@ test "only a cutout has magenta in its corner" with scenarios {
     expect read_file_bytes("pair/sheet.ppm") is some(file) and file.ends_with(magenta) == is_cutout
   })
 }
+
+test "a wrong use of --clear is named, and nothing is printed or saved" with scenarios {
+  with_tool(() => {
+    options = each(
+      "--clear 00ff00",
+      "--clear ff00ff",
+      "--cutout --clear 0f0",
+      "--solo --clear #00ff00",
+      "--cutout --clear +0ff00",
+      "--cutout --clear -00000",
+      "--cutout --clear=",
+      "--cutout --clear",
+      "--clear --cutout",
+    )
+    ran = run_command("9 pair {options}")
+    expect ran.exit_code == 2 and ran.stdout == "" and ran.stderr.contains("--clear")
+    expect read_file_bytes("pair/sheet.ppm") is none
+  })
+}
+
+test "the help explains --clear" with scenarios {
+  with_tool(() => {
+    expect run_command("--help").stdout.contains("--clear RRGGBB  fill every cutout")
+  })
+}
+
+// Returns each change of color between two PPM files of one size, as in "ff00ff to 00ff00".
+fn color_changes(before: [u8], after: [u8]) -> List<Text> {
+  header_size = (before.find_bytes("\n255\n") else panic("a PPM file has a header")) + 5
+  expect before.size == after.size and before[..header_size] == after[..header_size]
+  var changes = Set<(Int, Int)>()
+  for at in header_size..before.size by 3 {
+    (was, now) = (rgb_at(before, at), rgb_at(after, at))
+    if was != now { changes.add((was, now)) }
+  }
+
+  changes.map(((was, now)) => "{was.hex(6)} to {now.hex(6)}").sorted()
+}
+
+fn rgb_at(file: [u8], at: Int) -> Int {
+  Int(file[at]) * 0x10000 + Int(file[at + 1]) * 0x100 + Int(file[at + 2])
+}
+
+test "with white as the clear color, every cutout's own whites step aside" with scenarios {
+  set_time_limit(120s)
+  with_tool(() => {
+    expect run_command("9 usual --cutout --solo").exit_code == 0
+    expect run_command("9 white --cutout --solo --clear ffffff").exit_code == 0
+    for name in ["sheet", "stout", "slight"] {
+      usual = read_file_bytes("usual/{name}.ppm") else panic("it wasn't saved")
+      white = read_file_bytes("white/{name}.ppm") else panic("it wasn't saved")
+      expect color_changes(usual, white) == ["ff00ff to ffffff", "ffffff to fffffe"]
+    }
+  })
+}
