@@ -17,7 +17,7 @@ Build it with `stet build -o seedlings`, and give it any 64-bit whole number and
 | pair/packet.ppm | The pair on an old seed packet, with a sowing depth for each |
 
 `./seedlings 9 pair --cutout` leaves the scenery off the sheet. Its place is filled with magenta
-(#ff00ff), for a game to treat as clear.
+(#ff00ff), for a game to treat as clear. `--clear` chooses [another color](#choosing-the-clear-color).
 
 The rows are **run**, hesitate, sink, turn back, **reach**, pull, pop free, **hug** and set off. Those
 in bold are loops, which can be played any number of times before going on. In the first nine rows
@@ -59,6 +59,7 @@ Each `x` and `y` is a pixel of the frame, counted from 0 at its top left.
 | Field | What it is |
 |-|-|
 | `frame_width`, `frame_height`, `columns`, `frame_milliseconds`, `surface_y` | As in sheet.json |
+| `clear_color` | Only with `--clear`: the color to treat as clear |
 | `variety` | The companion's name |
 | `anchor` | The `x` and `y` to draw at its place on the surface of the game's pool |
 | `rescue_distance` | How far in front of this one's anchor its friend's must be, when this one has sunk |
@@ -84,6 +85,25 @@ Every move is a whole number of rows, so two companions that start together alwa
 5. They end up apart, and go on to `jog_right` and `jog_left`.
 
 From the other side, swap left and right.
+
+## Choosing the clear color
+`--clear RRGGBB` fills every cutout that the run saves with that color in place of magenta: sheet.ppm
+with `--cutout`, and stout.ppm and slight.ppm with `--solo`.
+
+    $ ./seedlings 9 pair --cutout --clear 00ff00
+    Crimson Alderman (beet, 90 g) pounds along. Sow 19 mm deep.
+    Sugar Skitter (pea shoot, 11 g) patters along. Sow 12 mm deep.
+    Clear color: #00ff00.
+
+Each cutout's JSON file then has a `clear_color`, in lower case, such as `"#00ff00"`. That goes for
+`--clear ff00ff` too. A sheet with scenery, its JSON and the packet stay as they are.
+
+The color is exactly six hex digits, in either case, with no `#`. Any other form is a wrong command
+line, and so is `--clear` with neither `--cutout` nor `--solo`. Both exit with 2 and save nothing.
+
+You can choose a color that's also drawn, such as the white of the eyes. Those pixels are then saved
+one step of blue away (#fffffe for #ffffff), which looks the same and leaves no holes. That relies on
+the game matching the clear color exactly. If it allows a tolerance, choose one that's far from the art.
 
 ## What's proved
 These are about the model of the pool that the frames are drawn from, for every weight and length of
@@ -111,8 +131,11 @@ These are about the pictures, for every seed. They don't say what's in a frame, 
 can't panic.
 - The story's sheet is an even grid of 18 rows of 24 frames. Each cell holds exactly its own frame of the
   story, in reading order, and nothing from any other.
-- Each pixel is saved in its own color, and as magenta just if it's clear. No ink can be magenta: the
-  compiler refuses it as a color, and mixing two inks never makes it.
+- Whatever the clear color is, a pixel is saved in it just if it's clear. Every other pixel is saved in
+  its own color, or one step of blue away if its own is the clear color. That the command gives the
+  color of `--clear` to each cutout, and to no other picture, is only tested.
+- No ink can be magenta, so none is changed for that: the compiler refuses it as a color, and mixing
+  two inks never makes it.
 
 ## What's only tested
 These are tested on generated seeds.
@@ -137,6 +160,7 @@ These are tested on a few small seeds, since a whole sheet is slow to draw.
 - sheet.json agrees with the sheet on the size of a frame, the surface row, which rows loop, and who
   is the straggler and who the rescuer.
 - The command saves the pictures of the seed that it was given, with the right PPM headers.
+- With `--clear`, each cutout's JSON and the last printed line name the color that the cutout has.
 
 These are tested for the solo sheets, on generated seeds.
 - Each move ends on the picture that its followers begin with. Every join that a game may make passes
@@ -149,6 +173,8 @@ These are tested for the solo sheets, on generated seeds.
 - A waiting hand is clear of its owner's leaves, and nothing touches the edge of a frame.
 
 That cutting a solo sheet as its JSON says gives back every frame is tested on two sheets.
+
+That `--clear` takes any six hex digits is tested on generated colors, and what it refuses on examples.
 
 That two runs into one folder don't mix their files is tested with small stand-ins for the pictures.
 
