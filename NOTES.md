@@ -53,5 +53,5 @@
 - A sunk companion doesn't turn. Its friend comes to the side that it faces.
 - A solo sheet has no hearts, question marks or exclamation marks.
 - A cutout keeps the shadows, ripples, strings and hearts. The packet is the same either way.
-- If `--clear` is given twice, the last one counts.
+- If `--clear` is given twice, the last one counts, but both have to be six hex digits.
 - The exit code is 2 for a wrong command line, and 1 if a file can't be saved.

@@ -16,16 +16,19 @@ import ./vegetable { Pair }
 
 // Grows two little vegetables, and runs them over a pool of cornstarch.
 data Options {
-  seed: Int,           // any whole number
-  folder: cli.File,    // where to save the pictures
-  cutout: Bool,        // leave the scenery off the sheet, and fill its place with magenta
-  solo: Bool,          // also save a sheet for each companion alone, that a game can steer
-  clear: ClearColor?,  // fill every cutout with this color in place of magenta
-} where clear is none or cutout or solo, "--clear needs --cutout or --solo"
+  seed: Int,                 // any whole number
+  folder: cli.File,          // where to save the pictures
+  cutout: Bool,              // leave the scenery off the sheet, and fill its place with magenta
+  solo: Bool,                // also save a sheet for each companion alone, that a game can steer
+  clears: List<ClearColor>,  // fill every cutout with this color in place of magenta
+} where clears.is_empty() or cutout or solo, "--clear needs --cutout or --solo"
 
 Options is cli.Cli {
-  seed as "SEED", folder as "FOLDER", clear as "--clear RRGGBB"
+  seed as "SEED", folder as "FOLDER", clears as "--clear RRGGBB"
 }
+
+// The last --clear counts. They're read as a list so that the form of every one is checked.
+fn Options.clear(self) -> ClearColor? { @clears.last() }
 
 fn introduce(pair: Pair, build: Build) -> Text {
   runner = pair.of(build)
@@ -52,13 +55,13 @@ fn draw_solo(pair: Pair, build: Build, clear: ClearColor?) -> SoloFiles {
 
 fn draw(options: Options, pair: Pair) -> Files {
   garden = if options.cutout { none } else { backdrop.plant(options.seed) }
-  sheet_clear = if options.cutout { options.clear } else { none }
+  sheet_clear = if options.cutout { options.clear() } else { none }
   Files {
     sheet: sheet.draw(pair, garden).ppm(sheet_clear?.rgb else default_key),
     atlas: sheet.atlas(pair, sheet_clear),
     packet: packet.draw(options.seed, pair).ppm(),
     solos: if options.solo {
-      Build.all.map(build => draw_solo(pair, build, options.clear))
+      Build.all.map(build => draw_solo(pair, build, options.clear()))
     } else {
       []
     },
@@ -88,6 +91,6 @@ fn main() -> u8 {
     for build in Build.all { Console.print(introduce_solo(pair, build)) }
   }
 
-  if options.clear is some(color) { Console.print("Clear color: {color.label()}.") }
+  if options.clear() is some(color) { Console.print("Clear color: {color.label()}.") }
   0
 }

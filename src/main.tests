@@ -97,10 +97,20 @@ test "a wrong use of --clear is named, and nothing is printed or saved" with sce
       "--cutout --clear=",
       "--cutout --clear",
       "--clear --cutout",
+      "--cutout --clear 0f0 --clear 00ff00",
     )
     ran = run_command("9 pair {options}")
     expect ran.exit_code == 2 and ran.stdout == "" and ran.stderr.contains("--clear")
     expect read_file_bytes("pair/sheet.ppm") is none
+  })
+}
+
+test "if --clear is given twice, the last one counts" with scenarios {
+  with_tool(() => {
+    ran = run_command("9 pair --cutout --clear 111111 --clear 00ff00")
+    expect ran.exit_code == 0 and ran.stdout.ends_with("deep.\nClear color: #00ff00.\n")
+    green: List<u8> = [0, 255, 0]
+    expect read_file_bytes("pair/sheet.ppm") is some(file) and file.ends_with(green)
   })
 }
 
