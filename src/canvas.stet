@@ -10,6 +10,10 @@ pub const default_key: Rgb = 0xff00ff
 // No ink can be the default key, so with that key every ink is saved just as it is.
 pub type Color = Int where 0 <= it <= 0xffffff and it != default_key
 
+// Magenta is spelled out here, so that a slip in default_key can't change the rule along with it.
+claim default_key == 0xff00ff
+claim every ink: Color { ink != 0xff00ff }
+
 type Channel = Int where 0 <= it <= 255
 pub type Percent = Int where 0 <= it <= 100
 pub type Point = vectors.Vec2<F64>
