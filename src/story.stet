@@ -189,9 +189,10 @@ pub proof fn nobody_hovers(load: Load, leg: gait.LegLength, role: Role, side: Si
       and footsteps(load, leg, role, side)[frame + 1] is :firm(_)
   }
 
-  // This is the last frame of the swing.
   spec step = solve(load.weight, leg).cadence.step
   spec top = from + 2 * step - 1 - (from + side * step) % (2 * step)
+
+  // This is the last frame of the swing.
   prove footsteps(load, leg, role, side)[top] is :aloft(_)
 
   // The strike comes straight after it.

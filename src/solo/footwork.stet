@@ -41,6 +41,7 @@ pub proof fn joins_obey_pool(load: Load, leg: LegLength, move: Move, next: Move,
   spec cadence = solve(load.weight, leg).cadence
   prove obeys_pool(opening[start - 1], opening[start], load.weight)
   if move.to is :wait {
+    // A floating foot is in the pool on both sides of the join.
     prove ending[end - 1] is :sunk(_) and opening[start] is :sunk(_)
   } else {
     prove keeps_time(ending[end - 1], cadence, side, end - 1)
