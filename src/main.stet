@@ -20,7 +20,7 @@ data Options {
   folder: cli.File,          // where to save the pictures
   cutout: Bool,              // leave the scenery off the sheet, and fill its place with magenta
   solo: Bool,                // also save a sheet for each companion alone, that a game can steer
-  clears: List<ClearColor>,  // fill every cutout with this color in place of magenta
+  clears: List<ClearColor>,  // fill every cutout with this color, not magenta; the last one counts
 } where clears.is_empty() or cutout or solo, "--clear needs --cutout or --solo"
 
 Options is cli.Cli {
