@@ -106,36 +106,50 @@ one step of blue away (#fffffe for #ffffff), which looks the same and leaves no 
 the game matching the clear color exactly. If it allows a tolerance, choose one that's far from the art.
 
 ## What's proved
-These are about the model of the pool that the frames are drawn from, for every weight and length of
-leg. They stop at the state of each foot. Drawing it there is only tested.
-- A foot that lands hard stays on the surface, and one that lands softly goes in. That holds in every
-  frame of the story too.
-- A foot that's left down for more than four frames sinks. Without a friend, it keeps going down
-  until it floats. Nowhere in the story is a foot on the surface for five frames in a row, and nowhere
-  does one sink by as much as a pixel in a frame.
+### The feet
+The frames are drawn from a model of the pool, which says whether each foot is in the air, on the
+surface or sunk, and how deep. These rules are proved of that model, for every weight and length of
+leg. Drawing the feet there, and putting the model's answers in the JSON and on the packet, is only
+tested.
+
+In the story and in the solo moves:
+- A foot that lands hard stays on the surface as it lands, and one that lands softly goes in. A landing
+  is hard if the weight in grams, times the pixels that the foot falls, is at least 40.
+- A foot that's left down for more than four frames sinks, so none is on the surface for five in a row.
+
+In the story:
 - Each vegetable gets the slowest of the four gaits that its weight and legs can keep up, and that
   footwork repeats exactly every 24 frames.
 - The rescuer never sinks, and never hovers. Each of its feet strikes the pool in time with its gait,
   at least once in any twelve frames.
 - The other runs in the same way until it stops, on whichever foot was due. Both its feet have sunk by
-  the fourth frame of the sink row, and stay in until it's pulled free. It floats all through the
-  reach. Once free it stays up, and from its landing on it runs again, right through the hug.
+  the fourth frame of the sink row, and stay in until it's pulled free.
+- Without a friend, a sunk foot keeps going down until it floats, by less than a pixel a frame. The one
+  that sank floats all through the reach row.
+- Once free it stays up. From its landing on it runs again, right through the hug.
 - A sowing depth is the deepest that either of that one's feet went, rounded up to a millimeter.
-  That's the depth at which it floats, and is never nothing.
-- In every solo move, and across the join from it to any that may follow, a foot that lands hard stays
-  on the surface, and none is there for five frames in a row. No join sinks a foot or frees one, and
-  only sink, wait and pop_free have a foot in the pool. That the JSON lists just those joins, and
-  gives those states, is only tested.
+  That's the depth at which it floats, and is at least 1 mm.
 
-These are about the pictures, for every seed. They don't say what's in a frame, or that drawing one
-can't panic.
+In the solo moves:
+- The first two rules also hold across the join from a move to any that may follow it.
+- No join sinks a foot or frees one.
+- No foot is sunk in any move but sink, wait and pop_free.
+
+It isn't proved that a solo companion keeps stepping, or that it does go down in sink. Tests count the
+footfalls in its run loop, and check that it sinks to the packet's depth.
+
+### The pictures
+These hold for every seed.
 - The story's sheet is an even grid of 18 rows of 24 frames. Each cell holds exactly its own frame of the
   story, in reading order, and nothing from any other.
-- Whatever the clear color is, a pixel is saved in it just if it's clear. Every other pixel is saved in
-  its own color, or one step of blue away if its own is the clear color. That the command gives the
-  color of `--clear` to each cutout, and to no other picture, is only tested.
-- No ink can be magenta, so none is changed for that: the compiler refuses it as a color, and mixing
-  two inks never makes it.
+- Every clear pixel is saved in the clear color, whichever that is, and no drawn pixel is.
+- A drawn pixel is saved in its own color. If that's the clear color, it's saved one step of blue away.
+- Nothing can be drawn in magenta, even by mixing two inks. So with magenta as the clear color, every
+  drawn pixel is saved unchanged.
+
+The proofs don't say what's in a frame, or that drawing one can't crash. The solo sheets' grid and the
+PPM headers are only tested. So is the command's part: saving the right picture in each file, and
+giving the color of `--clear` to the cutouts alone.
 
 ## What's only tested
 These are tested on generated seeds.
