@@ -1,5 +1,41 @@
 # Reviews
 
+## 2027-01-07, at 5a0a018
+One small bug. This review looked where the one below didn't, and that one's two questions are still open.
+
+### Bugs
+1. **A folder whose path ends in `/.` is refused, and nothing is saved.**
+   - **Input:** `seedlings 9 pair/.`, whether or not pair exists. So too `./.`, `../.` and `"$PWD/."`,
+     which a script gets from `"$PWD/$out"` when `out` is `.`.
+   - **Right answer:** the three files in pair, the two usual lines, and exit 0. README.md asks only for
+     a folder, and this names one that can be written to. `pair`, `pair/`, `pair/./`, `pair/..` and `.`
+     all work.
+   - **What it did:** it made pair if that was missing, saved nothing, and exited 1 with a message that
+     doesn't name the folder: `seedlings: "(an invalid path, such as one with a name that's empty, . or
+     .., or contains a slash)": the path or the operation is invalid`. The build from before `--clear`
+     does the same.
+
+### What was tried
+- **Against the build from before `--clear` (fa60142):** 200 seeds, each with and without `--cutout` and
+  `--solo`. Every file and printed line was the same, byte for byte.
+- **The saved files of 500 more seeds:** outside sink, wait and pop_free, every solo move keeps the run
+  loop's footfalls, on alternate feet, and each step has a frame with both soles in the air. Left and
+  right cover the same distances, a sunk companion's anchor stays put, and no frame repeats the one
+  before it. The arrows on each packet are as long as the printed depths.
+- **3,000 seeds, through a caller that isn't committed:** a foot that's down slides at most 2 pixels in
+  any row of the story. Bodies never overlap in a solo rescue, and a solo rescuer's crouch keeps it out
+  of the pool. The packet's oval cuts off none of the hug, and in the 1,500 that were checked for it, a
+  sowing panel cuts off none of its figure.
+- **Folders:** about 40 spellings of a path, a name that isn't UTF-8, a file or a dangling link in the
+  folder's place, and runs at once into a folder and one inside it. If the folder is renamed or removed
+  while a run waits its turn, the run exits 1 and says so. So does `no/../pair` if there's no folder
+  named no, though it says "access is denied".
+- **Replacing files:** permissions are kept, and a hard link or a reader that has the file open keeps
+  the old picture whole. After 75 runs were interrupted or killed while saving, and one more was let
+  finish in each folder, no stray files were left.
+- **By eye:** both acts of one story at every third frame, two solo rescues frame by frame from the
+  middle of the pull, and three packets. Again, nothing was watched as an animation.
+
 ## 2027-01-07, at 7b7c701
 No bug found.
 
