@@ -1,5 +1,5 @@
 // These tests run the real main on a simulated machine.
-import server/scenarios { check_concurrent, read_file, read_file_bytes, run_command }
+import server/scenarios { check_concurrent, main_host, read_file, read_file_bytes, run_command }
 
 fn with_tool(scene: fn()) {
   scenarios.run(main, autostart: false, files: [("taken", "")], scene)
@@ -49,6 +49,79 @@ test "nor do two runs mix their solo files" with scenarios {
     check_concurrent("9 pair --solo", "10 pair --solo")
   })
 }
+
+test "runs take turns however they spell the folder" with scenarios {
+  scenarios.run(save_stand_ins, autostart: false, () => {
+    path = each("pair/.", "./pair//./.", "/here/pair/")
+    check_concurrent("9 {path}", "10 pair")
+
+    // A run that always failed would pass that check too.
+    expect run_command("11 {path}").exit_code == 0 and read_file("pair/sheet.json") == "11"
+  })
+}
+
+// What may stand between two slashes. The names with dots in them are ordinary ones.
+table Part     | spelling: Str {
+  dot          | "."
+  empty        | ""
+  up           | ".."
+  old          | "old"
+  new          | "new"
+  dot_at_end   | "v1."
+  dot_at_start | ".art"
+  three_dots   | "..."
+}
+
+// Returns the names from the root down to the folder that these parts lead to from /here, or none
+// if they go up from a missing folder. Only /here and /here/old exist.
+fn follow(parts: [Part]) -> List<Text>? {
+  var names: List<Text> = ["here"]
+  for part in parts {
+    match part {
+      :dot | :empty => {}
+      :up => {
+        if not ["", "here", "here/old"].has(names.join("/")) { return none }
+        _ = names.pop()
+      }
+      else => names.push(part.spelling)
+    }
+  }
+
+  names
+}
+
+// Returns the absolute path of every file on the machine that holds this text.
+fn files_holding(text: Str) -> List<Text> {
+  main_host()
+    .edit_disk(disk => disk.files.filter_map((path, contents) => {
+      if contents != text.bytes { return none }
+      if path.starts_with("/") { "{path}" } else { "/here/{path}" }
+    }))
+    .sorted()
+}
+
+test "however a path is spelled, the files are saved in its folder and nowhere else" (
+  parts: List<Part>,
+  is_absolute: Bool,
+) with scenarios {
+  scenarios.run(save_stand_ins, autostart: false, files: [("old/keep", "x")], () => {
+    spelled = parts.map(part => part.spelling).join("/")
+    can_stand_alone = parts.first() is some(first) and first != :empty
+    path = if can_stand_alone and not is_absolute { spelled } else { "/here/{spelled}" }
+    ran = run_command("9 {path}{each("", "/.", "/./.")} --solo")
+    if follow(parts) is some(names) {
+      folder = names.map(name => "/{name}").join("")
+      expect ran.exit_code == 0
+      expect files_holding("9") == saved_with_solo.map(file => "{folder}/{file}")
+    } else {
+      expect ran.exit_code == 1 and files_holding("9").is_empty()
+    }
+  })
+}
+
+const saved_with_solo: [Str; 7] = [
+  "packet.ppm", "sheet.json", "sheet.ppm", "slight.json", "slight.ppm", "stout.json", "stout.ppm",
+]
 
 test "with --solo, each companion's own sheet and JSON are saved too" with scenarios {
   set_time_limit(120s)
