@@ -1,6 +1,7 @@
 // Grows two vegetables from a seed, and saves their pictures in a folder.
 import cli
 import io
+import system { Setting }
 import ./act { Act }
 import ./backdrop
 import ./canvas { default_key }
@@ -68,8 +69,10 @@ fn draw(options: Options, pair: Pair) -> Files {
   }
 }
 
-fn save(folder: Path, files: Files) {
-  io.make_folders(folder)
+// The folder is a Setting, as it was typed. With a Path that ends in /., "{folder}/" would end in
+// the marker /./, which is invalid.
+fn save(folder: Setting, files: Files) {
+  io.make_folders("{folder}")
 
   // Runs take turns, or one seed's sheet could end up beside another's packet.
   _lock = io.lock("{folder}/")
@@ -85,7 +88,10 @@ fn save(folder: Path, files: Files) {
 fn main() -> u8 {
   options = cli.read<Options>("seedlings") catch e { return cli.report(e) }
   pair = vegetable.grow_pair(options.seed)
-  save(options.folder.path(), draw(options, pair)) catch e { return io.report(1, "seedlings: {e}") }
+  save(options.folder.setting(), draw(options, pair)) catch e {
+    return io.report(1, "seedlings: {e}")
+  }
+
   for build in Build.all { Console.print(introduce(pair, build)) }
   if options.solo {
     for build in Build.all { Console.print(introduce_solo(pair, build)) }

@@ -36,7 +36,7 @@ fn save_stand_ins() -> u8 {
     .filter(_ => options.solo)
     .map(build => SoloFiles { build, sheet: copy seed.bytes, atlas: seed })
   files = Files { sheet: copy seed.bytes, atlas: seed, packet: copy seed.bytes, solos }
-  save(options.folder.path(), files) catch e { return io.report(1, "seedlings: {e}") }
+  save(options.folder.setting(), files) catch e { return io.report(1, "seedlings: {e}") }
   0
 }
 
