@@ -27,10 +27,17 @@
 14. With `--clear`, each pixel of a cutout that would have been magenta is exactly the chosen color, and
     the companions look as they did. A sheet with scenery, its JSON and the packet don't change.
 15. Without `--clear`, cutouts are magenta, and no file or printed line names a clear color.
+16. However a folder's path is spelled, a run that exits 0 has saved the same files in that folder, and
+    nowhere else. Adding `/.` to a path that works never makes it fail, within the system's limit on
+    the length of a path.
 
 ## Other rules
 - The same seed always makes the same files. They replace any of the same names in the folder.
-  Runs that share a folder take turns, so all the files that the last one saves are left.
+  Runs that share a folder take turns, however they spell it, so all the files that the last one saves
+  are left.
+- Names such as `v1.`, `.art` and `...` are ordinary names. A path with `..` after a missing folder,
+  such as `no/../pair`, exits 1 and saves nothing. So does one that's too long for the system as it's
+  typed, which on Linux is 4,096 bytes or more.
 - A vegetable sinks until it floats, with its face clear of the pool.
 - A blow is a vegetable's weight times the height that its foot falls from, and a harder one keeps the
   pool firm for longer. That's why a heavy body can take slow steps and a tiny one can't.
@@ -54,4 +61,5 @@
 - A solo sheet has no hearts, question marks or exclamation marks.
 - A cutout keeps the shadows, ripples, strings and hearts. The packet is the same either way.
 - If `--clear` is given twice, the last one counts, but both have to be six hex digits.
-- The exit code is 2 for a wrong command line, and 1 if a file can't be saved.
+- The exit code is 2 for a wrong command line, and 1 if a file can't be saved. The message then names
+  that file, or the folder if that's what is wrong.

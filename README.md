@@ -16,6 +16,8 @@ Build it with `stet build -o seedlings`, and give it any 64-bit whole number and
 | pair/sheet.json | The grid, the frame time (60 ms), the surface row, and each row's name, who sinks and whether it loops |
 | pair/packet.ppm | The pair on an old seed packet, with a sowing depth for each |
 
+A missing folder is made. `pair`, `pair/` and `pair/.` all name the same one.
+
 `./seedlings 9 pair --cutout` leaves the scenery off the sheet. Its place is filled with magenta
 (#ff00ff), for a game to treat as clear. `--clear` chooses [another color](#choosing-the-clear-color).
 
@@ -191,5 +193,7 @@ That cutting a solo sheet as its JSON says gives back every frame is tested on t
 That `--clear` takes any six hex digits is tested on generated colors, and what it refuses on examples.
 
 That two runs into one folder don't mix their files is tested with small stand-ins for the pictures.
+So is that the files go in the folder and nowhere else, on generated spellings of its path. Paths through
+links are tested on examples.
 
 That the names and the advice fit on the packet is checked as they're printed.
