@@ -19,7 +19,7 @@
 9. Whatever chain of moves a game plays by a solo JSON file, they join as smoothly as the story's rows
    do, and a foot on the surface never slides over the pool by more than 2 pixels from where it landed.
 10. Rules 1 and 2 hold along any such chain, across the joins too.
-11. A solo JSON file says what its pictures show.
+11. A solo JSON file says what the pictures of its own run show.
 12. Either rescue can be staged from either side. Started together at the given distance, pop_free and
     the friend's pull are equally long, their hands stay within 2 pixels until it's free, and their
     bodies end up apart.

@@ -26,8 +26,9 @@ in bold are loops, which can be played any number of times before going on. In t
 the stout one sinks. In the last nine they run back the other way, and the slight one does. The last
 row leads into the first.
 
-Each file is saved whole, but a run that fails or is killed may leave files of two seeds in the
-folder, until it's run again.
+Each file is saved whole, but a run that fails or is killed may leave files of two runs in the folder,
+even of one seed. So a JSON file may not match its picture, clear color included, until the run is
+repeated and exits 0.
 
 ## A sheet for each companion
 `./seedlings 9 pair --solo` also saves stout.ppm, stout.json, slight.ppm and slight.json, and prints:
