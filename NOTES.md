@@ -1,10 +1,7 @@
 # Notes
 
 ## Open questions about the spec
-- `--clear` may name a color that's also an ink, such as the white of the eyes, and the ticket doesn't
-  say what happens then. Saving that ink as it is would break rule 8, and the ticket allows any six hex
-  digits. So "the companions look as they did" is taken to allow one step of blue, out of 255, in just
-  that ink. Would the owner prefer such a color to be refused?
+None.
 
 ## Rules that must always hold
 1. A foot that lands hard stays on the surface.

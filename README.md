@@ -104,9 +104,10 @@ Each cutout's JSON file then has a `clear_color`, in lower case, such as `"#00ff
 The color is exactly six hex digits, in either case, with no `#`. Any other form is a wrong command
 line, and so is `--clear` with neither `--cutout` nor `--solo`. Both exit with 2 and save nothing.
 
-You can choose a color that's also drawn, such as the white of the eyes. Those pixels are then saved
-one step of blue away (#fffffe for #ffffff), which looks the same and leaves no holes. That relies on
-the game matching the clear color exactly. If it allows a tolerance, choose one that's far from the art.
+You can choose a color that's also drawn, such as the white of the eyes, and there's no warning. Those
+pixels are then saved one step of blue away (#fffffe for #ffffff), which looks the same and leaves no
+holes. That relies on the game matching the clear color exactly. If it allows a tolerance, choose one
+that's far from the art.
 
 ## What's proved
 ### The feet
