@@ -1,11 +1,7 @@
 import ./act { Act }
 import ./catalog { Build }
+import ./pixels { colors_in_row, expect_clear_edges }
 import ./story { Frame, Role }
-
-// Returns the colors along a row, from the first that's drawn to the last.
-fn row_of(picture: Canvas, y: Int) -> List<canvas.Color> {
-  List.filled_by(picture.width, x => picture.at(x, y)).filter_map(color => color)
-}
 
 test "every row of the body keeps its width, and its markings wherever the face isn't" (
   seed: Int,
@@ -20,8 +16,8 @@ test "every row of the body keeps its width, and its markings wherever the face 
   draw_body(edit layer, runner, stance)
   expect layer.area() == runner.body.area()
   for row in 0..runner.body.height {
-    drawn = row_of(layer, stance.trunk.top + row)
-    grown = row_of(runner.body, row)
+    drawn = colors_in_row(layer, stance.trunk.top + row)
+    grown = colors_in_row(runner.body, row)
     expect drawn.size == grown.size
     if not (runner.face_row - 2 <= row < runner.face_row + vegetable.face_height) {
       expect drawn == grown
@@ -95,8 +91,8 @@ test "a struck foot's boot stands on the surface, and nothing in the air touches
     }
 
     feet = [part.steps[0][frame], part.steps[1][frame]]
-    expect row_of(drawn, surface).is_empty() == feet.all(foot => foot is :aloft(_))
-    expect row_of(drawn, surface + 1).is_empty() == feet.all(foot => foot is not :sunk(_))
+    expect colors_in_row(drawn, surface).is_empty() == feet.all(foot => foot is :aloft(_))
+    expect colors_in_row(drawn, surface + 1).is_empty() == feet.all(foot => foot is not :sunk(_))
   }
 }
 
@@ -108,7 +104,7 @@ test "no part of a rescuer goes under the surface, however low it bends" (seed: 
     act = Act(pair, sinker)
     poses = List.filled_by(story.act_frames, frame => act.pose(:rescuer, frame))
     lowest = poses.max_by(posed => posed.stance.trunk.top) else panic("an act has frames")
-    expect row_of(draw_whole(act.rescuer.runner, lowest), surface + 1).is_empty()
+    expect colors_in_row(draw_whole(act.rescuer.runner, lowest), surface + 1).is_empty()
   }
 }
 
@@ -118,7 +114,7 @@ test "a straggler floats with its whole face clear of the pool" (seed: Int, sink
     stance = act.pose(:straggler, frame).stance
     features = face.draw(act.straggler.runner, stance.cue.mood, stance.cue.facing)
     for row in 0..features.height {
-      if stance.trunk.top + row > surface { expect row_of(features, row).is_empty() }
+      if stance.trunk.top + row > surface { expect colors_in_row(features, row).is_empty() }
     }
   }
 }
@@ -126,10 +122,7 @@ test "a straggler floats with its whole face clear of the pool" (seed: Int, sink
 fn expect_inside_frames(seed: Int, sinker: Build, role: Role) {
   act = Act(vegetable.grow_pair(seed), sinker)
   for frame in 0..story.act_frames {
-    drawn = draw(act.part(role).runner, act.pose(role, frame))
-    for at in 0..frame_width {
-      expect not (drawn.has(at, 0) or drawn.has(0, at) or drawn.has(frame_width - 1, at))
-    }
+    expect_clear_edges(draw(act.part(role).runner, act.pose(role, frame)))
   }
 }
 
@@ -146,6 +139,6 @@ test "a carrot that crouches to reach a pea shoot keeps its root out of the pool
   act = Act(vegetable.grow_pair(10), :slight)
   for frame in story.Scene.reach.start()..story.Scene.pull.start() {
     drawn = draw_whole(act.rescuer.runner, act.pose(:rescuer, frame))
-    expect row_of(drawn, surface + 1).is_empty()
+    expect colors_in_row(drawn, surface + 1).is_empty()
   }
 }

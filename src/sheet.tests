@@ -1,4 +1,5 @@
 import ./face
+import ./pixels { colors_in_row, crop }
 
 test "the atlas names every row once, in order" {
   animations = json.decode<Atlas>(atlas(vegetable.grow_pair(7))).animations
@@ -29,19 +30,7 @@ data Layout is Json {
 }
 
 fn Layout.cut(self, sheet: Canvas, row: Int, column: Int) -> Canvas {
-  var frame = Canvas(@frame_width, @frame_height)
-  for y in 0..@frame_height {
-    for x in 0..@frame_width {
-      frame.set(x, y, sheet.at(column * @frame_width + x, row * @frame_height + y))
-    }
-  }
-
-  frame
-}
-
-// Returns the colors along one line of pixels, right across a picture.
-fn line_of(picture: Canvas, y: Int) -> List<Color> {
-  List.filled_by(picture.width, x => picture.at(x, y)).filter_map(color => color)
+  crop(sheet, column * @frame_width, row * @frame_height, @frame_width, @frame_height)
 }
 
 // Whether a line of pixels goes through the body of the companion with this name.
@@ -49,7 +38,7 @@ fn shows_body(line: [Color], pair: Pair, variety: Str) -> Bool {
   runner = [pair.stout, pair.slight].first_where(each => each.variety == variety)
     else panic("nobody has that name")
   var colors = Set<Color>()
-  for y in 0..runner.body.height { colors.extend(line_of(runner.body, y)) }
+  for y in 0..runner.body.height { colors.extend(colors_in_row(runner.body, y)) }
   line.any(color => colors.has(color))
 }
 
@@ -82,16 +71,16 @@ test "the atlas says where the surface is, who sinks and what loops, as the shee
   for clip in layout.animations {
     // Boots are outlined in ink, which comes down to the surface in every row and goes no lower.
     top = clip.row * layout.frame_height
-    waterline = line_of(sheet, top + layout.surface_y)
+    waterline = colors_in_row(sheet, top + layout.surface_y)
     expect waterline.has(face.ink)
     for y in layout.surface_y + 1..layout.frame_height {
-      expect not line_of(sheet, top + y).has(face.ink)
+      expect not colors_in_row(sheet, top + y).has(face.ink)
     }
 
     // The straggler is whoever waits for a hand in this act, with its body in the pool.
     waiting = (clip.row / 9 * 9 + 4) * layout.frame_height + layout.surface_y
-    expect shows_body(line_of(sheet, waiting), pair, clip.straggler)
-    expect not shows_body(line_of(sheet, waiting), pair, clip.rescuer)
+    expect shows_body(colors_in_row(sheet, waiting), pair, clip.straggler)
+    expect not shows_body(colors_in_row(sheet, waiting), pair, clip.rescuer)
 
     // A row can be played again just if it leads to a frame that's the same as its own first.
     next = layout.cut(sheet, (clip.row + 1) % layout.animations.size, 0)

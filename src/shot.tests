@@ -1,3 +1,4 @@
+import ./pixels { expect_clear_edges }
 import ./story { Scene }
 import ./vegetable
 
@@ -77,27 +78,20 @@ test "a frame shows each figure as it was drawn, but for its friend, a flourish 
 }
 
 // The butterfly comes and goes over the top. Everything else has to keep off all four edges.
-fn expect_clear_edges(seed: Int, sinker: Build) {
+fn expect_inside_frames(seed: Int, sinker: Build) {
   act = Act(vegetable.grow_pair(seed), sinker)
   for frame in 0..story.act_frames {
-    drawn = draw(act, frame, none)
     var sky = Canvas(frame_width, 1)
     flourish.butterfly(edit sky, act.heading, frame)
-    for x in 0..frame_width {
-      expect drawn.at(x, 0) == sky.at(x, 0) and not drawn.has(x, frame_height - 1)
-    }
-
-    for y in 0..frame_height {
-      expect not drawn.has(0, y) and not drawn.has(frame_width - 1, y)
-    }
+    expect_clear_edges(draw(act, frame, none), sky)
   }
 }
 
 test "nothing but the butterfly touches the edge of a cutout frame" (seed: Int, sinker: Build) {
   set_time_limit(120s)
-  expect_clear_edges(seed, sinker)
+  expect_inside_frames(seed, sinker)
 }
 
 test "a pumpkin's strings stay in the frame as the camera follows its flight" {
-  expect_clear_edges(0, each(Build.all))
+  expect_inside_frames(0, each(Build.all))
 }

@@ -1,6 +1,7 @@
 import ../act { Act }
 import ../canvas { Canvas, white }
 import ../face { ink }
+import ../pixels { crop }
 import ../sowing
 import ../vegetable
 import ./portrait
@@ -40,12 +41,7 @@ fn Layout.strip(self, name: Str) -> read Strip {
 fn Layout.cut(self, picture: Canvas, strip: Strip, frame: Int) -> Canvas {
   left = frame % @columns * @frame_width
   top = (strip.row + frame / @columns) * @frame_height
-  var piece = Canvas(@frame_width, @frame_height)
-  for y in 0..@frame_height {
-    for x in 0..@frame_width { piece.set(x, y, picture.at(left + x, top + y)) }
-  }
-
-  piece
+  crop(picture, left, top, @frame_width, @frame_height)
 }
 
 test "the file names the variety, the anchor, the loops and what may follow" {

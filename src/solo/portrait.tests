@@ -1,6 +1,7 @@
 import ../canvas { pixel }
 import ../catalog { Build }
 import ../foliage
+import ../pixels { colors_in_row, expect_clear_edges }
 import ../pose { surface }
 import ../vegetable
 import ./moves { Action, Way }
@@ -26,14 +27,11 @@ test "nothing touches the edge of a frame, or goes under without a stuck foot" (
   set_time_limit(120s)
   played = Clip(vegetable.grow_pair(seed), build, action)
   for frame in 0..action.move.frames() {
-    drawn = draw(played, frame)
+    expect_clear_edges(draw(played, frame))
     posed = played.pose(frame)
     whole = figure.draw_whole(played.own.runner, posed)
     is_stuck = posed.stance.feet.any(foot => foot is :sunk(_))
-    for at in 0..frame_width {
-      expect not (drawn.has(at, 0) or drawn.has(at, 95) or drawn.has(0, at) or drawn.has(127, at))
-      expect is_stuck or not whole.has(at, surface + 1)
-    }
+    expect is_stuck or colors_in_row(whole, surface + 1).is_empty()
   }
 }
 
