@@ -1,4 +1,4 @@
-import ./pose { Limb }
+import ./pose { Limb, expect_sole_matches }
 
 fn is_as_long(limb: Limb, length: Int) -> Bool {
   bones = [limb.joint - limb.root, limb.tip - limb.joint]
@@ -23,12 +23,7 @@ test "each foot is drawn on, over or under the surface, as the pool says" (
   act = Act(vegetable.grow_pair(seed), sinker)
   for frame in 0..story.act_frames {
     for side, leg in act.pose(role, frame).legs {
-      sole = pixel(leg.tip.y)
-      match act.part(role).steps[side][frame] {
-        :aloft(_) => expect sole < pose.surface
-        :firm(_) => expect sole == pose.surface
-        :sunk(_) => expect sole > pose.surface
-      }
+      expect_sole_matches(leg, act.part(role).steps[side][frame])
     }
   }
 }
@@ -48,24 +43,6 @@ test "their hands stay joined all through the pull" (seed: Int, sinker: Build) {
 }
 
 test "a pea shoot keeps hold of a carrot that rises above it" { expect_joined_hands(10, :stout) }
-
-test "nobody jumps from one frame to the next" (seed: Int, sinker: Build, role: Role) {
-  act = Act(vegetable.grow_pair(seed), sinker)
-  for frame in 0..story.act_frames {
-    before = act.pose(role, frame).stance.trunk
-    after = act.pose(role, frame + 1).stance.trunk
-    expect (after.x - before.x).abs() <= 3 and (after.top - before.top).abs() <= 5
-  }
-}
-
-// A running hand goes up to 6 pixels in a frame, and a change of gesture adds up to 3 more.
-test "no hand jumps, even from one gesture to the next" (seed: Int, sinker: Build, role: Role) {
-  act = Act(vegetable.grow_pair(seed), sinker)
-  for frame in 0..story.act_frames {
-    after = act.pose(role, frame + 1).arms
-    for side, arm in act.pose(role, frame).arms { expect (after[side].tip - arm.tip).length() <= 9 }
-  }
-}
 
 // With this seed, a rescuer that stood upright couldn't get its hand down to the straggler's.
 test "a tall rescuer bends its knees" {

@@ -1,4 +1,5 @@
-// Follows each part of a vegetable right around the sheet, to see that none of them jumps.
+// Follows each part of a vegetable right around the sheet, to see that none of them jumps. The
+// solo moves are held to the same bounds, by the pub functions here.
 import ./act { Act }
 import ./canvas { Point }
 import ./catalog { Build }
@@ -10,7 +11,7 @@ import ./vegetable { Vegetable }
 // The longest stride takes this many frames, so they show every step of any gait.
 const stride_frames = 12
 
-pub fn leaf_tips(runner: Vegetable, posed: Pose) -> List<Point> {
+fn leaf_tips(runner: Vegetable, posed: Pose) -> List<Point> {
   List.filled_by(runner.leaves.size, index => {
     leaf = runner.leaves[index]
     foliage.spine(runner, posed.stance, leaf, index)[leaf.length - 1]
@@ -78,7 +79,42 @@ test "every part crosses from row to row as it moves on either side of the join"
   expect_smooth_joins(track)
 }
 
+// Takes the pixels that a body goes in one frame.
+pub fn expect_smooth_body(across: Int, down: Int) { expect across.abs() <= 3 and down.abs() <= 5 }
+
+test "nobody jumps from one frame to the next" (seed: Int, sinker: Build, role: Role) {
+  act = Act(vegetable.grow_pair(seed), sinker)
+  for frame in 0..act_frames {
+    before = act.pose(role, frame).stance.trunk
+    after = act.pose(role, frame + 1).stance.trunk
+    expect_smooth_body(after.x - before.x, after.top - before.top)
+  }
+}
+
+// A running hand goes up to 6 pixels in a frame, and a change of gesture adds up to 3 more.
+pub fn expect_smooth_hands(before: Pose, after: Pose) {
+  for side, arm in before.arms { expect (after.arms[side].tip - arm.tip).length() <= 9 }
+}
+
+test "no hand jumps, even from one gesture to the next" (seed: Int, sinker: Build, role: Role) {
+  act = Act(vegetable.grow_pair(seed), sinker)
+  for frame in 0..act_frames {
+    expect_smooth_hands(act.pose(role, frame), act.pose(role, frame + 1))
+  }
+}
+
 // Feet stamp and leaves whip, so within a row they may go a long way in one frame.
+pub fn expect_smooth_feet_and_leaves(runner: Vegetable, before: Pose, after: Pose) {
+  for side, leg in before.legs {
+    expect (after.legs[side].tip - leg.tip).length() <= F64(runner.leg)
+  }
+
+  tips = leaf_tips(runner, after)
+  for index, tip in leaf_tips(runner, before) {
+    expect (tips[index] - tip).length() <= 0.75 * F64(runner.leaves[index].length)
+  }
+}
+
 test "in one frame, a foot goes no more than a leg's length, and a leaf less than its own" (
   seed: Int,
   sinker: Build,
@@ -87,14 +123,6 @@ test "in one frame, a foot goes no more than a leg's length, and a leaf less tha
   act = Act(vegetable.grow_pair(seed), sinker)
   runner = act.part(role).runner
   for frame in 0..act_frames {
-    legs = act.pose(role, frame + 1).legs
-    for side, leg in act.pose(role, frame).legs {
-      expect (legs[side].tip - leg.tip).length() <= F64(runner.leg)
-    }
-
-    tips = leaf_tips(runner, act.pose(role, frame + 1))
-    for index, tip in leaf_tips(runner, act.pose(role, frame)) {
-      expect (tips[index] - tip).length() <= 0.75 * F64(runner.leaves[index].length)
-    }
+    expect_smooth_feet_and_leaves(runner, act.pose(role, frame), act.pose(role, frame + 1))
   }
 }

@@ -1,5 +1,5 @@
 import ../canvas { Point }
-import ../motion { expect_smooth_joins, landmarks, leaf_tips }
+import ../motion { landmarks }
 import ../vegetable
 import ./moves { Way }
 import ../story
@@ -60,7 +60,7 @@ test "every join is as smooth as the story's have to be" (seed: Int, build: Buil
     for frame in 0..action.move.frames() { track.push(landmarks(pair.of(build), clip.pose(frame))) }
   }
 
-  expect_smooth_joins(track)
+  motion.expect_smooth_joins(track)
 }
 
 test "within a move, nothing goes further in a frame than it may in the story" (
@@ -74,17 +74,13 @@ test "within a move, nothing goes further in a frame than it may in the story" (
     for frame in 0..action.move.frames() {
       before = clip.pose(frame)
       after = clip.pose(frame + 1)
-      expect before.stance.trunk.x == 64 and clip.own.advance(frame).abs() <= 3
-      expect (after.stance.trunk.top - before.stance.trunk.top).abs() <= 5
-      for side in 0..2 {
-        expect (after.arms[side].tip - before.arms[side].tip).length() <= 9
-        expect (after.legs[side].tip - before.legs[side].tip).length() <= F64(runner.leg)
-      }
 
-      tips = leaf_tips(runner, after)
-      for index, tip in leaf_tips(runner, before) {
-        expect (tips[index] - tip).length() <= 0.75 * F64(runner.leaves[index].length)
-      }
+      // The body stays over its anchor, so it goes across only as the game moves that.
+      expect before.stance.trunk.x == 64
+      down = after.stance.trunk.top - before.stance.trunk.top
+      motion.expect_smooth_body(clip.own.advance(frame), down)
+      motion.expect_smooth_hands(before, after)
+      motion.expect_smooth_feet_and_leaves(runner, before, after)
     }
   }
 }
@@ -114,11 +110,7 @@ test "each sole is on, over or under the surface, as the pool says" (seed: Int, 
     clip = Clip(pair, build, action)
     for frame in 0..action.move.frames() {
       for side, leg in clip.pose(frame).legs {
-        match clip.own.steps[side][frame] {
-          :aloft(_) => expect pixel(leg.tip.y) < pose.surface
-          :firm(_) => expect pixel(leg.tip.y) == pose.surface
-          :sunk(_) => expect pixel(leg.tip.y) > pose.surface
-        }
+        pose.expect_sole_matches(leg, clip.own.steps[side][frame])
       }
     }
   }
