@@ -1,12 +1,6 @@
 #!/bin/sh
-# Runs the built program, $PROGRAM, in an empty folder.
-set -e
-
-# Checks that a file is a PPM picture of this width and height, with every pixel there.
-expect_picture() {
-  test "$(head -n 3 "$1" | tr '\n' ' ')" = "P6 $2 $3 255 "
-  test "$(wc -c < "$1")" -eq $(($(head -n 3 "$1" | wc -c) + $2 * $3 * 3))
-}
+# The files and the lines of a plain run.
+. "$(dirname "$0")/helpers.sh"
 
 for seed in 0 -9223372036854775808 9223372036854775807 9; do
   "$PROGRAM" "$seed" pair > said
@@ -16,10 +10,7 @@ for seed in 0 -9223372036854775808 9223372036854775807 9; do
 done
 
 # This is the example in README.md.
-diff - said <<'END'
-Crimson Alderman (beet, 90 g) pounds along. Sow 19 mm deep.
-Sugar Skitter (pea shoot, 11 g) patters along. Sow 12 mm deep.
-END
+pair_lines 9 | diff - said
 
 # The same seed gives the same files, and another seed gives others.
 "$PROGRAM" 9 again > /dev/null
