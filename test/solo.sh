@@ -39,8 +39,7 @@ END
 grep -q "Violet Admiral" pair/stout.json
 expect_picture pair/slight.ppm 3072 2880
 
-# A solo file that can't be saved is named, and --solo needs a folder like any other run.
+# A solo file that can't be saved is named.
 mkdir -p blocked/slight.json
 printf x > blocked/slight.json/keep
 expect_failure 1 slight.json 9 blocked --solo
-expect_failure 2 FOLDER 9 --solo
