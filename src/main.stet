@@ -9,10 +9,12 @@ import ./catalog { Build }
 import ./clear_color { ClearColor }
 import ./packet
 import ./sheet
-import ./solo/atlas
-import ./solo/grid
+import ./solo/atlas as solo_atlas
+import ./solo/grid as solo_grid
 import ./solo/moves
 import ./sowing
+import ./story/atlas as story_atlas
+import ./story/grid as story_grid
 import ./vegetable { Pair }
 
 // Grows two little vegetables, and runs them over a pool of cornstarch.
@@ -38,19 +40,19 @@ fn introduce(pair: Pair, build: Build) -> Text {
 }
 
 fn introduce_solo(pair: Pair, build: Build) -> Text {
-  footfalls = "{atlas.footfalls_in_run(pair, build)} footfalls in a run loop"
+  footfalls = "{solo_atlas.footfalls_in_run(pair, build)} footfalls in a run loop"
   "{pair.of(build).variety} alone: {moves.actions().size} moves, {footfalls}."
 }
 
 // The contents of the files that a seed makes.
-data Files { sheet: List<u8>, atlas: Text, packet: List<u8>, solos: List<SoloFiles> }
-data SoloFiles { build: Build, sheet: List<u8>, atlas: Text }
+data Files { sheet: List<u8>, json: Text, packet: List<u8>, solos: List<SoloFiles> }
+data SoloFiles { build: Build, sheet: List<u8>, json: Text }
 
 fn draw_solo(pair: Pair, build: Build, clear: ClearColor?) -> SoloFiles {
   SoloFiles {
     build,
-    sheet: grid.draw(pair, build).ppm(clear?.rgb else default_key),
-    atlas: atlas.write(pair, build, clear),
+    sheet: solo_grid.draw(pair, build).ppm(clear?.rgb else default_key),
+    json: sheet.write_json(solo_atlas.describe(pair, build), clear),
   }
 }
 
@@ -58,8 +60,8 @@ fn draw(options: Options, pair: Pair) -> Files {
   garden = if options.cutout { none } else { backdrop.plant(options.seed) }
   sheet_clear = if options.cutout { options.clear() } else { none }
   Files {
-    sheet: sheet.draw(pair, garden).ppm(sheet_clear?.rgb else default_key),
-    atlas: sheet.atlas(pair, sheet_clear),
+    sheet: story_grid.draw(pair, garden).ppm(sheet_clear?.rgb else default_key),
+    json: sheet.write_json(story_atlas.describe(pair), sheet_clear),
     packet: packet.draw(options.seed, pair).ppm(),
     solos: if options.solo {
       Build.all.map(build => draw_solo(pair, build, options.clear()))
@@ -77,11 +79,11 @@ fn save(folder: Setting, files: Files) {
   // Runs take turns, or one seed's sheet could end up beside another's packet.
   _lock = io.lock("{folder}/")
   io.save("{folder}/sheet.ppm", files.sheet)
-  io.save("{folder}/sheet.json", files.atlas)
+  io.save("{folder}/sheet.json", files.json)
   io.save("{folder}/packet.ppm", files.packet)
   for solo in files.solos {
     io.save("{folder}/{solo.build.name}.ppm", solo.sheet)
-    io.save("{folder}/{solo.build.name}.json", solo.atlas)
+    io.save("{folder}/{solo.build.name}.json", solo.json)
   }
 }
 

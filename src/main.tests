@@ -51,7 +51,8 @@ test "it saves the pictures, and introduces both companions" with scenarios {
       and file.starts_with("P6\n3072 1728\n")
     expect read_file_bytes("new/pair/packet.ppm") is some(front)
       and front.starts_with("P6\n900 1308\n")
-    expect read_file("new/pair/sheet.json") == sheet.atlas(vegetable.grow_pair(7))
+    expect read_file("new/pair/sheet.json")
+      == sheet.write_json(story_atlas.describe(vegetable.grow_pair(7)))
   })
 }
 
@@ -60,7 +61,7 @@ test "the files are the pictures of the seed that was asked for" with scenarios 
   with_tool(() => {
     expect run_command("-3 pair").exit_code == 0
     pair = vegetable.grow_pair(-3)
-    expect read_file_bytes("pair/sheet.ppm") == sheet.draw(pair, backdrop.plant(-3)).ppm()
+    expect read_file_bytes("pair/sheet.ppm") == story_grid.draw(pair, backdrop.plant(-3)).ppm()
     expect read_file_bytes("pair/packet.ppm") == packet.draw(-3, pair).ppm()
   })
 }
@@ -71,8 +72,8 @@ test "with --solo, each companion's own sheet and JSON are saved too" with scena
     expect run_command("9 pair --solo").exit_code == 0
     pair = vegetable.grow_pair(9)
     for (name, build) in [("stout", Build.stout), ("slight", Build.slight)] {
-      expect read_file_bytes("pair/{name}.ppm") == grid.draw(pair, build).ppm()
-      expect read_file("pair/{name}.json") == atlas.write(pair, build)
+      expect read_file_bytes("pair/{name}.ppm") == solo_grid.draw(pair, build).ppm()
+      expect read_file("pair/{name}.json") == sheet.write_json(solo_atlas.describe(pair, build))
     }
   })
 }
@@ -136,8 +137,8 @@ fn save_stand_ins() -> u8 {
   seed = "{options.seed}"
   solos = Build.all
     .filter(_ => options.solo)
-    .map(build => SoloFiles { build, sheet: copy seed.bytes, atlas: seed })
-  files = Files { sheet: copy seed.bytes, atlas: seed, packet: copy seed.bytes, solos }
+    .map(build => SoloFiles { build, sheet: copy seed.bytes, json: seed })
+  files = Files { sheet: copy seed.bytes, json: seed, packet: copy seed.bytes, solos }
   save(options.folder.setting(), files) catch e { return io.report(1, "seedlings: {e}") }
   0
 }

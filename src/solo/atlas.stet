@@ -1,11 +1,9 @@
-// The JSON that tells a game how to cut a solo sheet up and steer by it. README.md has the fields.
+// What a solo sheet's JSON file says, so that a game can steer by it. README.md has the fields.
 import json { Json }
 import ../canvas { Point, pixel }
 import ../catalog { Build }
-import ../clear_color { ClearColor }
 import ../pool { Foot }
-import ../pose { frame_height, frame_width, surface }
-import ../sheet { columns, frame_milliseconds }
+import ../pose { frame_width, surface }
 import ../vegetable { Pair }
 import ./clip { Clip }
 import ./footwork
@@ -27,18 +25,7 @@ data Entry {
   frames: List<Cell>,
 }
 
-data Atlas is Json {
-  frame_width: Int,
-  frame_height: Int,
-  columns: Int,
-  frame_milliseconds: Int,
-  surface_y: Int,
-  clear_color: Text?,
-  variety: Text,
-  anchor: Spot,
-  rescue_distance: Int,
-  moves: List<Entry>,
-}
+pub data SoloAtlas is Json { variety: Text, anchor: Spot, rescue_distance: Int, moves: List<Entry> }
 
 table contact(foot: Foot) -> Contact {
   :aloft(_) => :air
@@ -72,21 +59,13 @@ fn entry(pair: Pair, build: Build, action: Action) -> Entry {
   }
 }
 
-pub fn write(pair: Pair, build: Build, clear: ClearColor? = none) -> Text {
-  atlas = Atlas {
-    frame_width,
-    frame_height,
-    columns,
-    frame_milliseconds,
-    surface_y: surface,
-    clear_color: clear?.label(),
+pub fn describe(pair: Pair, build: Build) -> SoloAtlas {
+  SoloAtlas {
     variety: pair.of(build).variety,
     anchor: Spot { x: frame_width / 2, y: surface },
     rescue_distance: clip.rescue_distance(pair, build),
     moves: moves.actions().map(action => entry(pair, build, action)),
   }
-
-  json.pretty(json.encode(atlas)) + "\n"
 }
 
 pub fn footfalls_in_run(pair: Pair, build: Build) -> Int {

@@ -1,7 +1,9 @@
 import ../act { Act }
 import ../canvas { Canvas, white }
+import ../clear_color { ClearColor }
 import ../face { ink }
 import ../pixels { crop }
+import ../sheet { write_json }
 import ../sowing
 import ../vegetable
 import ./portrait
@@ -32,7 +34,9 @@ data Layout is Json {
   moves: List<Strip>,
 }
 
-fn load(pair: Pair, build: Build) -> Layout { json.decode_strict<Layout>(write(pair, build)) }
+fn load(pair: Pair, build: Build) -> Layout {
+  json.decode_strict<Layout>(write_json(describe(pair, build)))
+}
 
 fn Layout.strip(self, name: Str) -> read Strip {
   @moves.first_where(strip => strip.name == name) else panic("no move has that name")
@@ -57,10 +61,10 @@ test "the file names the variety, the anchor, the loops and what may follow" {
 }
 
 test "a chosen clear color adds one field to the file" {
-  pair = vegetable.grow_pair(9)
-  usual = write(pair, :stout)
+  atlas = describe(vegetable.grow_pair(9), :stout)
+  usual = write_json(atlas)
   expect not usual.contains("clear_color")
-  expect write(pair, :stout, ClearColor { rgb: 0x00ff00 })
+  expect write_json(atlas, ClearColor { rgb: 0x00ff00 })
     == usual.replace(`"variety"`, `"clear_color": "#00ff00",` + "\n" + `  "variety"`)
 }
 

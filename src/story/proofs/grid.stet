@@ -1,4 +1,4 @@
-part of sheet
+part of grid
 
 // Stamping a frame fills its own cell, and changes no other.
 proof fn fills_next_cell(
