@@ -1,7 +1,8 @@
 // The garden and the dish of cornstarch behind the runners. The camera goes 72 pixels in one loop
 // of running, so each layer that moves has to repeat within its own share of that.
 import random
-import ./canvas { Canvas, Color, mix, point, white }
+import ./canvas { Canvas, point }
+import ./colors { Color, mix, white }
 import ./pose { frame_height, frame_width }
 import ./vegetable { pick }
 

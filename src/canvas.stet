@@ -1,24 +1,8 @@
 // Pictures made of pixels, and the few ways of drawing on them. The y axis runs down.
 import vectors
+import ./colors { Color }
 
-// 0xRRGGBB
-pub type Rgb = Int where 0 <= it <= 0xffffff
-
-// PPM has no clear pixels, so they're saved in a color that a game takes to mean that, its key.
-pub const default_key: Rgb = 0xff00ff
-
-// No ink can be the default key, so with that key every ink is saved just as it is.
-pub type Color = Int where 0 <= it <= 0xffffff and it != default_key
-
-// Magenta is spelled out here, so that a slip in default_key can't change the rule along with it.
-claim default_key == 0xff00ff
-claim every ink: Color { ink != 0xff00ff }
-
-type Channel = Int where 0 <= it <= 255
-pub type Percent = Int where 0 <= it <= 100
 pub type Point = vectors.Vec2<F64>
-
-pub const white: Color = 0xffffff
 
 pub fn point(x: F64, y: F64) -> Point { vectors.vec2(x, y) }
 
@@ -28,32 +12,12 @@ pub fn pixel(coordinate: F64) -> Int {
   coordinate.round_half_ceiling().to_int() else panic("a coordinate isn't a finite number")
 }
 
-// Returns the color that's `percent` of the way from one to the other.
-pub fn mix(from: Color, to: Color, percent: Percent) -> Color {
-  // So no mixture of two inks is ever the default key.
-  claim never panics
-
-  red = mix_channel(from / 0x10000, to / 0x10000, percent)
-  green = mix_channel(from / 0x100 % 0x100, to / 0x100 % 0x100, percent)
-  blue = mix_channel(from % 0x100, to % 0x100, percent)
-  red * 0x10000 + green * 0x100 + blue
-}
-
-fn mix_channel(from: Channel, to: Channel, percent: Percent) -> Channel {
-  claim min(from, to) <= result <= max(from, to)
-  claim if percent == 0 {
-    result == from
-  } else if percent == 100 {
-    result == to
-  } else if result == 255 {
-    from == 255 and to == 255
-  }
-
-  (from * (100 - percent) + to * percent) / 100
-}
-
 // A pixel that's none is clear. Whatever is drawn beyond the edges is left out.
-pub type Canvas { pub readonly width: Size, pub readonly height: Size, pixels: List<Color?> }
+pub type Canvas {
+  pub readonly width: Size,
+  pub readonly height: Size,
+  pub readonly pixels: List<Color?>,
+}
   claim @pixels.size == @width * @height
 
 pub Canvas is Equal
@@ -212,51 +176,4 @@ pub fn Canvas.enlarged(self, times: Size) -> Canvas {
   }
 
   large
-}
-
-// Returns the color that's saved at this place in a file.
-spec fn saved_color(file: [u8], at: Int) -> Int {
-  file[at] * 0x10000 + file[at + 1] * 0x100 + file[at + 2]
-}
-
-// Whether two colors have the same red and green, and blues that are one step apart.
-spec fn is_next_shade(one: Int, other: Int) -> Bool {
-  one / 0x100 == other / 0x100 and (one == other + 1 or one == other - 1)
-}
-
-// An ink that happens to be the key would be a hole in a game, so it's moved by one step of blue,
-// which nobody can see.
-fn color_to_save(drawn: Color?, key: Rgb) -> Rgb {
-  ink = drawn else return key
-  if ink != key { ink } else if ink % 0x100 == 0 { ink + 1 } else { ink - 1 }
-}
-
-pub fn Canvas.ppm(self, key: Rgb = default_key) -> List<u8> {
-  // The file ends with the pixels. Just the clear ones are the key, so a game shows no holes.
-  claim result.size >= 3 * @pixels.size
-  claim every index, pixel in @pixels {
-    (saved_color(result, result.size - 3 * (@pixels.size - index)) == key) == (pixel is none)
-  }
-
-  // Each of the others is in its own color, or the next shade if that's the key.
-  claim every index, pixel in @pixels {
-    saved = saved_color(result, result.size - 3 * (@pixels.size - index))
-    if pixel is some(color) {
-      if color == key { is_next_shade(saved, color) } else { saved == color }
-    }
-  }
-
-  var file = "P6\n{@width} {@height}\n255\n".into_bytes()
-  spec header_size = file.size
-  for index, each in @pixels {
-    invariant file.size == header_size + 3 * index
-    invariant every done in 0..index {
-      saved_color(file, header_size + 3 * done) == color_to_save(@pixels[done], key)
-    }
-
-    color = color_to_save(each, key)
-    file.extend([u8.wrap(color >> 16), u8.wrap(color >> 8), u8.wrap(color)])
-  }
-
-  file
 }

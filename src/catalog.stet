@@ -1,5 +1,5 @@
 // The seedsman's catalog: every kind of vegetable, and what it may look like.
-import ./canvas { Color }
+import ./colors { Color }
 
 // Each pair has one of each build. Sizes are in pixels.
 pub table Build | shortest_leg: Int | longest_leg: Int | arm: Int | pixels_per_gram: Int {

@@ -1,5 +1,5 @@
 // A color that was chosen for the clear pixels of cutouts, as it's typed and as it's reported.
-import ./canvas { Rgb }
+import ./colors { Rgb }
 
 pub data ClearColor { rgb: Rgb }
 

@@ -1,6 +1,7 @@
 // Faces, drawn looking to the right. In the sprites, # is ink, o is white and + is pink.
-import ./canvas { Canvas, Color, sprite, white }
+import ./canvas { Canvas, sprite }
 import ./catalog { Build }
+import ./colors { Color, mix, white }
 import ./direction { Mood }
 import ./vegetable { Vegetable }
 
@@ -59,7 +60,7 @@ pub fn draw(runner: Vegetable, mood: Mood, facing: Int) -> Canvas {
   gap = face.width / 15
   lips = sprite(mouth(build, mood), inks)
   chin = top + left.height
-  blush = canvas.mix(runner.inks.skin, 0xff5f7e, if mood is :blissful { 75 } else { 45 })
+  blush = mix(runner.inks.skin, 0xff5f7e, if mood is :blissful { 75 } else { 45 })
   cheek = left.width / 2 + 1
   face.box(middle - gap - left.width - 1, chin, cheek, cheek - 1, blush)
   face.box(middle + gap + left.width + 2 - cheek, chin, cheek, cheek - 1, blush)

@@ -1,5 +1,6 @@
 // Draws one posed vegetable.
-import ./canvas { Canvas, Point, mix, pixel, point, sprite, white }
+import ./canvas { Canvas, Point, pixel, point, sprite }
+import ./colors { mix, white }
 import ./face { ink }
 import ./foliage
 import ./pose { Limb, Pose, Stance, frame_height, frame_width, surface }

@@ -2,7 +2,8 @@
 // sweat, a start of alarm, and hearts.
 import math { tau }
 import ./act { Act }
-import ./canvas { Canvas, Color, Point, pixel, point, sprite, white }
+import ./canvas { Canvas, Point, pixel, point, sprite }
+import ./colors { Color, white }
 import ./direction { Mood, ease }
 import ./face { ink }
 import ./pose { Stance, frame_height, frame_width }

@@ -1,6 +1,7 @@
 // Leaves, which stream behind a runner, bob with each step and wilt with dismay.
 import math { tau }
-import ./canvas { Canvas, Color, Point, mix, point }
+import ./canvas { Canvas, Point, point }
+import ./colors { Color, mix }
 import ./pose { Stance }
 import ./vegetable { Leaf, Vegetable }
 

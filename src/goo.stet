@@ -3,7 +3,8 @@
 import math { pi }
 import ./act { Act }
 import ./backdrop { starch, starch_edge, starch_shade }
-import ./canvas { Canvas, Point, pixel, point, white }
+import ./canvas { Canvas, Point, pixel, point }
+import ./colors { white }
 import ./direction { ease }
 import ./pose { Pose, frame_height, frame_width, surface }
 import ./story { Frame, Role }

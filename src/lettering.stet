@@ -1,5 +1,6 @@
 // The packet's type: capitals and figures that are seven pixels tall.
-import ./canvas { Canvas, Color, sprite }
+import ./canvas { Canvas, sprite }
+import ./colors { Color }
 
 const height = 7
 

@@ -4,10 +4,11 @@ import io
 import system { Setting }
 import ./act { Act }
 import ./backdrop
-import ./canvas { default_key }
 import ./catalog { Build }
 import ./clear_color { ClearColor }
+import ./colors { default_key }
 import ./packet
+import ./ppm
 import ./sheet
 import ./solo/atlas as solo_atlas
 import ./solo/grid as solo_grid
@@ -51,7 +52,7 @@ data SoloFiles { build: Build, sheet: List<u8>, json: Text }
 fn draw_solo(pair: Pair, build: Build, clear: ClearColor?) -> SoloFiles {
   SoloFiles {
     build,
-    sheet: solo_grid.draw(pair, build).ppm(clear?.rgb else default_key),
+    sheet: ppm.encode(solo_grid.draw(pair, build), clear?.rgb else default_key),
     json: sheet.write_json(solo_atlas.describe(pair, build), clear),
   }
 }
@@ -60,9 +61,9 @@ fn draw(options: Options, pair: Pair) -> Files {
   garden = if options.cutout { none } else { backdrop.plant(options.seed) }
   sheet_clear = if options.cutout { options.clear() } else { none }
   Files {
-    sheet: story_grid.draw(pair, garden).ppm(sheet_clear?.rgb else default_key),
+    sheet: ppm.encode(story_grid.draw(pair, garden), sheet_clear?.rgb else default_key),
     json: sheet.write_json(story_atlas.describe(pair), sheet_clear),
-    packet: packet.draw(options.seed, pair).ppm(),
+    packet: ppm.encode(packet.draw(options.seed, pair)),
     solos: if options.solo {
       Build.all.map(build => draw_solo(pair, build, options.clear()))
     } else {

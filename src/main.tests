@@ -61,8 +61,9 @@ test "the files are the pictures of the seed that was asked for" with scenarios 
   with_tool(() => {
     expect run_command("-3 pair").exit_code == 0
     pair = vegetable.grow_pair(-3)
-    expect read_file_bytes("pair/sheet.ppm") == story_grid.draw(pair, backdrop.plant(-3)).ppm()
-    expect read_file_bytes("pair/packet.ppm") == packet.draw(-3, pair).ppm()
+    expect read_file_bytes("pair/sheet.ppm")
+      == ppm.encode(story_grid.draw(pair, backdrop.plant(-3)))
+    expect read_file_bytes("pair/packet.ppm") == ppm.encode(packet.draw(-3, pair))
   })
 }
 
@@ -72,7 +73,7 @@ test "with --solo, each companion's own sheet and JSON are saved too" with scena
     expect run_command("9 pair --solo").exit_code == 0
     pair = vegetable.grow_pair(9)
     for (name, build) in [("stout", Build.stout), ("slight", Build.slight)] {
-      expect read_file_bytes("pair/{name}.ppm") == solo_grid.draw(pair, build).ppm()
+      expect read_file_bytes("pair/{name}.ppm") == ppm.encode(solo_grid.draw(pair, build))
       expect read_file("pair/{name}.json") == sheet.write_json(solo_atlas.describe(pair, build))
     }
   })

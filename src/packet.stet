@@ -3,8 +3,9 @@ import math { tau }
 import random
 import ./act { Act }
 import ./backdrop { starch, starch_edge }
-import ./canvas { Canvas, Color, mix, point, sprite }
+import ./canvas { Canvas, point, sprite }
 import ./catalog { Build }
+import ./colors { Color, mix, white }
 import ./figure
 import ./lettering
 import ./paper { cream }
@@ -91,9 +92,7 @@ fn cross_section(act: Act, inks: Inks) -> Canvas {
     waterline - surface,
   )
   for y in waterline + 1..slice.height {
-    for x in 0..slice.width {
-      slice.set(x, y, mix(slice.at(x, y) else starch, canvas.white, 45))
-    }
+    for x in 0..slice.width { slice.set(x, y, mix(slice.at(x, y) else starch, white, 45)) }
   }
 
   slice.box(0, waterline + 1, slice.width, 1, starch_edge)

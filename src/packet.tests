@@ -37,7 +37,7 @@ fn read_off(picture: Canvas, left: Int, top: Int, across: Size, down: Size, scal
   for y in 0..down {
     for x in 0..across {
       color = picture.at((left + x) * scale, (top + y) * scale) else cream
-      reading.set(x, y, if (color >> 8) % 256 < 154 { 0 } else { canvas.white })
+      reading.set(x, y, if (color >> 8) % 256 < 154 { 0 } else { white })
     }
   }
 

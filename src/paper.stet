@@ -1,6 +1,7 @@
 // Makes a freshly printed picture look as if it has spent decades in a shed.
 import random { Rng }
-import ./canvas { Canvas, Color, mix, point }
+import ./canvas { Canvas, point }
+import ./colors { Color, mix }
 
 pub const cream: Color = 0xf1e3bf
 const rust: Color = 0x9a6630

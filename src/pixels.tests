@@ -1,6 +1,7 @@
 // Ways for tests to look at a picture. They go pixel by pixel, and use none of the program's
 // stamping, so that a slip there can't hide itself.
-import ./canvas { Canvas, Color, sprite }
+import ./canvas { Canvas, sprite }
+import ./colors { Color }
 import ./pose { frame_height, frame_width }
 
 // Returns the colors that are drawn along one row of pixels, from left to right.

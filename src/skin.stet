@@ -1,6 +1,7 @@
 // Paints a vegetable's body. That's done once, and every frame shows the same pixels.
 import random { Rng }
-import ./canvas { Canvas, Color, mix, pixel }
+import ./canvas { Canvas, pixel }
+import ./colors { Color, mix }
 import ./catalog { Inks, Kind, Marking, Shape }
 
 const shadow: Color = 0x4a2450

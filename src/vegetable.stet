@@ -1,7 +1,8 @@
 // Grows the two companions from a seed.
 import random { Rng }
-import ./canvas { Canvas, Color, pixel }
+import ./canvas { Canvas, pixel }
 import ./catalog { Build, Inks, Kind }
+import ./colors { Color }
 import ./gait { Gait, LegLength }
 import ./pool { Load }
 import ./skin

@@ -1,6 +1,7 @@
 import ../act { Act }
-import ../canvas { Canvas, white }
+import ../canvas { Canvas }
 import ../clear_color { ClearColor }
+import ../colors { white }
 import ../face { ink }
 import ../pixels { crop }
 import ../sheet { write_json }

@@ -1,7 +1,8 @@
 import ../act { Act }
 import ../backdrop
-import ../canvas { Canvas, Color }
+import ../canvas { Canvas }
 import ../clear_color { ClearColor }
+import ../colors { Color }
 import ../face
 import ../pixels { colors_in_row, crop }
 import ../sheet { write_json }

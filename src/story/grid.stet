@@ -3,8 +3,9 @@ part proofs/grid
 
 import ../act { Act }
 import ../backdrop { Garden }
-import ../canvas { Canvas, Color }
+import ../canvas { Canvas }
 import ../catalog { Build }
+import ../colors { Color }
 import ../pose { frame_height, frame_width }
 import ../sheet { columns }
 import ../shot
