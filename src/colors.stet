@@ -3,14 +3,13 @@
 // 0xRRGGBB
 pub type Rgb = Int where 0 <= it <= 0xffffff
 
-// PPM has no clear pixels, so they're saved in a color that a game takes to mean that, its key.
-pub const default_key: Rgb = 0xff00ff
+pub const magenta: Rgb = 0xff00ff
 
-// No ink can be the default key, so with that key every ink is saved just as it is.
-pub type Color = Int where 0 <= it <= 0xffffff and it != default_key
+// No ink can be magenta, the usual clear color, so with that every ink is saved just as it is.
+pub type Color = Int where 0 <= it <= 0xffffff and it != magenta
 
-// Magenta is spelled out here, so that a slip in default_key can't change the rule along with it.
-claim default_key == 0xff00ff
+// Magenta is spelled out here, so that a slip in its constant can't change the rule along with it.
+claim magenta == 0xff00ff
 claim every ink: Color { ink != 0xff00ff }
 
 type Channel = Int where 0 <= it <= 255
@@ -20,7 +19,7 @@ pub const white: Color = 0xffffff
 
 // Returns the color that's `percent` of the way from one to the other.
 pub fn mix(from: Color, to: Color, percent: Percent) -> Color {
-  // So no mixture of two inks is ever the default key.
+  // So no mixture of two inks is ever magenta.
   claim never panics
 
   red = mix_channel(from / 0x10000, to / 0x10000, percent)

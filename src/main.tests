@@ -52,7 +52,7 @@ test "it saves the pictures, and introduces both companions" with scenarios {
     expect read_file_bytes("new/pair/packet.ppm") is some(front)
       and front.starts_with("P6\n900 1308\n")
     expect read_file("new/pair/sheet.json")
-      == sheet.write_json(story_atlas.describe(vegetable.grow_pair(7)))
+      == sheet.json_of(story_atlas.describe(vegetable.grow_pair(7)))
   })
 }
 
@@ -74,7 +74,7 @@ test "with --solo, each companion's own sheet and JSON are saved too" with scena
     pair = vegetable.grow_pair(9)
     for (name, build) in [("stout", Build.stout), ("slight", Build.slight)] {
       expect read_file_bytes("pair/{name}.ppm") == ppm.encode(solo_grid.draw(pair, build))
-      expect read_file("pair/{name}.json") == sheet.write_json(solo_atlas.describe(pair, build))
+      expect read_file("pair/{name}.json") == sheet.json_of(solo_atlas.describe(pair, build))
     }
   })
 }
@@ -136,10 +136,8 @@ test "with white as the clear color, every cutout's own whites step aside" with 
 fn save_stand_ins() -> u8 {
   options = cli.read<Options>("seedlings") catch e { return cli.report(e) }
   seed = "{options.seed}"
-  solos = Build.all
-    .filter(_ => options.solo)
-    .map(build => SoloFiles { build, sheet: copy seed.bytes, json: seed })
-  files = Files { sheet: copy seed.bytes, json: seed, packet: copy seed.bytes, solos }
+  solos = Build.all.filter(_ => options.solo).map(build => (build, sheet.stand_in(seed)))
+  files = Files { story: sheet.stand_in(seed), packet: copy seed.bytes, solos }
   save(options.folder.setting(), files) catch e { return io.report(1, "seedlings: {e}") }
   0
 }

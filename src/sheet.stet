@@ -2,8 +2,10 @@
 // draws the picture, and an atlas, which says what a game needs to know of that kind alone.
 import format { Flat }
 import json { Json }
+import ./canvas { Canvas }
 import ./clear_color { ClearColor }
 import ./pose { frame_height, frame_width }
+import ./ppm
 import ./story
 
 pub const columns = story.scene_frames
@@ -22,17 +24,19 @@ data Description<Atlas> {
 
 Description<Atlas: Json> is Json
 
-// Returns the JSON that tells a game how to cut a sheet up and play it.
-pub fn write_json<Atlas: Json>(take atlas: Atlas, clear: ClearColor? = none) -> Text {
+// The contents of a sheet's two files. Only `new` makes one, so they have the same clear color.
+pub type Sheet { pub readonly ppm: List<u8>, pub readonly json: Text }
+
+pub fn Sheet.new<Atlas: Json>(picture: Canvas, take atlas: Atlas, clear: ClearColor) -> Sheet {
   description = Description {
     frame_width,
     frame_height,
     columns,
     frame_milliseconds,
     surface_y: pose.surface,
-    clear_color: clear?.label(),
+    clear_color: clear.label(),
     atlas: Flat(atlas),
   }
 
-  json.pretty(json.encode(description)) + "\n"
+  Sheet { ppm: ppm.encode(picture, clear), json: json.pretty(json.encode(description)) + "\n" }
 }

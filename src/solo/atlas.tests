@@ -1,10 +1,9 @@
 import ../act { Act }
 import ../canvas { Canvas }
-import ../clear_color { ClearColor }
 import ../colors { white }
 import ../face { ink }
 import ../pixels { crop }
-import ../sheet { write_json }
+import ../sheet { json_of }
 import ../sowing
 import ../vegetable
 import ./portrait
@@ -36,7 +35,7 @@ data Layout is Json {
 }
 
 fn load(pair: Pair, build: Build) -> Layout {
-  json.decode_strict<Layout>(write_json(describe(pair, build)))
+  json.decode_strict<Layout>(json_of(describe(pair, build)))
 }
 
 fn Layout.strip(self, name: Str) -> read Strip {
@@ -63,9 +62,9 @@ test "the file names the variety, the anchor, the loops and what may follow" {
 
 test "a chosen clear color adds one field to the file" {
   atlas = describe(vegetable.grow_pair(9), :stout)
-  usual = write_json(atlas)
+  usual = json_of(atlas)
   expect not usual.contains("clear_color")
-  expect write_json(atlas, ClearColor { rgb: 0x00ff00 })
+  expect json_of(atlas, :chosen(0x00ff00))
     == usual.replace(`"variety"`, `"clear_color": "#00ff00",` + "\n" + `  "variety"`)
 }
 

@@ -1,11 +1,10 @@
 import ../act { Act }
 import ../backdrop
 import ../canvas { Canvas }
-import ../clear_color { ClearColor }
 import ../colors { Color }
 import ../face
 import ../pixels { colors_in_row, crop }
-import ../sheet { write_json }
+import ../sheet { json_of }
 import ../shot
 
 // sheet.json as a game would declare it, so that a change to one of its keys is noticed.
@@ -20,7 +19,7 @@ data Layout is Json {
   animations: List<Strip>,
 }
 
-fn load(pair: Pair) -> Layout { json.decode<Layout>(write_json(describe(pair))) }
+fn load(pair: Pair) -> Layout { json.decode<Layout>(json_of(describe(pair))) }
 
 fn Layout.cut(self, picture: Canvas, row: Int, column: Int) -> Canvas {
   crop(picture, column * @frame_width, row * @frame_height, @frame_width, @frame_height)
@@ -37,9 +36,9 @@ test "the atlas names every row once, in order" {
 
 test "a chosen clear color adds one field to the atlas" {
   atlas = describe(vegetable.grow_pair(7))
-  usual = write_json(atlas)
+  usual = json_of(atlas)
   expect not usual.contains("clear_color")
-  expect write_json(atlas, ClearColor { rgb: 0x00ff00 })
+  expect json_of(atlas, :chosen(0x00ff00))
     == usual.replace(`"animations"`, `"clear_color": "#00ff00",` + "\n" + `  "animations"`)
 }
 
