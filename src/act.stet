@@ -4,7 +4,7 @@ import ./catalog { Build }
 import ./direction { Spacing }
 import ./pool { Foot }
 import ./pose { Pose, Stance }
-import ./story { Frame, Role }
+import ./story { ActFrame, Role }
 import ./vegetable { Pair, Vegetable }
 
 // One companion's part in an act, with what becomes of each foot in every frame.
@@ -54,17 +54,17 @@ pub fn Act.role_of(self, build: Build) -> Role {
 }
 
 // The second act starts where the first ended, and so it ends where the first started.
-pub fn Act.camera(self, frame: Frame) -> Int {
+pub fn Act.camera(self, frame: ActFrame) -> Int {
   gone = pixel(direction.camera(F64(frame)))
   if @heading > 0 { gone } else { pixel(direction.camera(F64(story.act_frames))) - gone }
 }
 
-fn Act.stance(self, part: Part, frame: Frame) -> Stance {
+fn Act.stance(self, part: Part, frame: ActFrame) -> Stance {
   cue = direction.cue(part.role, @spacing, frame).heading(@heading)
   pose.stand(part.runner, part.role, cue, [part.steps[0][frame], part.steps[1][frame]], frame)
 }
 
-pub fn Act.pose(self, role: Role, frame: Frame) -> Pose {
+pub fn Act.pose(self, role: Role, frame: ActFrame) -> Pose {
   own = @part(role)
   friend = @part(if role is :straggler { :rescuer } else { :straggler })
   pose.pose(own.runner, @stance(own, frame), friend.runner, @stance(friend, frame))

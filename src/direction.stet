@@ -4,7 +4,7 @@
 //
 // Nothing here may change from the first frame of a loop up to the first frame of the next scene.
 // That's why most changes begin one frame into a scene.
-import ./story { Frame, Role, grip_frame, pop_frame, stop_frame }
+import ./story { ActFrame, Role, grip_frame, pop_frame, stop_frame }
 
 pub type Mood =
   | running
@@ -140,12 +140,12 @@ pub fn gradual_change(frame: Int, gesture_in: fn(Int) -> Gesture) -> Change {
 
 // The grip is sudden: the hands have all but met by then, and have to be joined when the pull
 // begins.
-fn change_at(role: Role, frame: Frame) -> Change {
+fn change_at(role: Role, frame: ActFrame) -> Change {
   if gesture_at(role, frame) is :hold { return Change { from: :hold, progress: 1 } }
   gradual_change(frame, earlier => gesture_at(role, earlier))
 }
 
-pub fn cue(role: Role, spacing: Spacing, frame: Frame) -> Cue {
+pub fn cue(role: Role, spacing: Spacing, frame: ActFrame) -> Cue {
   time = F64(frame)
   moved = place(role, spacing, time + 0.5) - place(role, spacing, time - 0.5)
   speed = moved + camera(time + 0.5) - camera(time - 0.5)

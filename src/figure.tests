@@ -1,13 +1,13 @@
 import ./act { Act }
 import ./catalog { Build }
 import ./pixels { colors_in_row, expect_clear_edges }
-import ./story { Frame, Role }
+import ./story { ActFrame, Role }
 
 test "every row of the body keeps its width, and its markings wherever the face isn't" (
   seed: Int,
   sinker: Build,
   role: Role,
-  frame: Frame,
+  frame: ActFrame,
 ) {
   act = Act(vegetable.grow_pair(seed), sinker)
   runner = act.part(role).runner

@@ -7,7 +7,7 @@ import ./colors { Color, white }
 import ./direction { Mood, ease }
 import ./face { ink }
 import ./pose { Stance, frame_height, frame_width }
-import ./story { Frame, Role, Scene }
+import ./story { ActFrame, Role, Scene }
 import ./vegetable { Vegetable }
 
 const open_wings = ".##...##. #oo#.#oo# #o+o#o+o# .#oo#oo#. .#o#.#o#. ..#...#.."
@@ -25,7 +25,7 @@ fn put(edit layer: Canvas, mark: Canvas, at: Point) {
 }
 
 // It comes in over the top of the frame, hovers where the straggler is looking, and leaves again.
-pub fn butterfly(edit layer: Canvas, heading: Int, frame: Frame) {
+pub fn butterfly(edit layer: Canvas, heading: Int, frame: ActFrame) {
   time = F64(frame)
   across = ease([(24, 30), (37, -6), (46, -9), (64, -58)], time)
   down = ease([(24, -8), (36, 36), (47, 33), (66, -8)], time) + 2 * (tau * time / 6).sin()
@@ -52,7 +52,7 @@ pub fn sweat(edit layer: Canvas, runner: Vegetable, role: Role, stance: Stance) 
 
 // Three hearts take turns to swell, rise and fade. Those that have set out by the end of the hug
 // finish.
-fn hearts(edit layer: Canvas, frame: Frame) {
+fn hearts(edit layer: Canvas, frame: ActFrame) {
   for index in 0..3 {
     age = (frame + 8 * index) % story.scene_frames
     is_hugging = frame >= Scene.hug.start() - 4 and frame - age <= Scene.set_off.start()
@@ -64,7 +64,7 @@ fn hearts(edit layer: Canvas, frame: Frame) {
   }
 }
 
-pub fn draw(act: Act, frame: Frame) -> Canvas {
+pub fn draw(act: Act, frame: ActFrame) -> Canvas {
   var layer = Canvas(frame_width, frame_height)
   butterfly(edit layer, act.heading, frame)
   hearts(edit layer, frame)

@@ -6,7 +6,7 @@ test "a leaf keeps its length, however it's blown about" (
   seed: Int,
   sinker: Build,
   role: story.Role,
-  frame: story.Frame,
+  frame: story.ActFrame,
 ) {
   act = Act(vegetable.grow_pair(seed), sinker)
   runner = act.part(role).runner

@@ -1,5 +1,5 @@
 // Works out how a vegetable has to run to stay on top of the pool.
-import ./pool { Firmness, Foot, Height, Load, Move }
+import ./pool { Effort, Firmness, Foot, Height, Load }
 
 pub type LegLength = Int where 8 <= it <= 18  // in pixels
 
@@ -55,16 +55,16 @@ pub fn Gait.stride(self) -> Int { 2 * @cadence.step }
 pub fn Gait.phase(self, frame: Size) -> Int { frame % @stride() }
 
 // The foot rises all through its swing, so that it comes down from its full lift.
-pub fn Gait.move_at(self, frame: Size) -> Move {
+pub fn Gait.effort_at(self, frame: Size) -> Effort {
   swung = @phase(frame) - @cadence.contact + 1
   if swung <= 0 { return :press }
   swing = @stride() - @cadence.contact
   :lift((@lift * (swing + swung)).ceil_div(2 * swing))
 }
 
-// Whether a foot is where running would leave it after its move in this frame, or else higher.
+// Whether a foot is where running would leave it after its effort in this frame, or else higher.
 pub spec fn is_in_step(foot: Foot, gait: Gait, frame: Size) -> Bool {
-  match gait.move_at(frame) {
+  match gait.effort_at(frame) {
     :lift(height) => foot is :aloft(raised) and raised >= height
     else => foot is :firm(left) and left >= gait.cadence.contact - 1 - gait.phase(frame)
   }
@@ -73,12 +73,12 @@ pub spec fn is_in_step(foot: Foot, gait: Gait, frame: Size) -> Bool {
 // A running foot is still in step one frame later, and so it never sinks.
 pub proof fn running_stays_up(foot: Foot, gait: Gait, load: Load, frame: Size, next: Size) {
   require is_enough(gait, load.weight), is_in_step(foot, gait, frame), next == frame + 1
-  claim is_in_step(foot.after(gait.move_at(next), load), gait, next)
-  claim foot.after(gait.move_at(next), load) is not :sunk(_)
+  claim is_in_step(foot.after(gait.effort_at(next), load), gait, next)
+  claim foot.after(gait.effort_at(next), load) is not :sunk(_)
 }
 
 // The footwork repeats exactly after one loop.
 pub proof fn footwork_loops(gait: Gait, frame: Size, later: Size) {
   require later == frame + loop_frames
-  claim gait.move_at(later) == gait.move_at(frame)
+  claim gait.effort_at(later) == gait.effort_at(frame)
 }

@@ -5,7 +5,7 @@ expect solve(8, 8) == Gait { cadence: :patter, lift: 5 }
 
 fn sinks(gait: Gait, load: Load) -> Bool {
   var foot = Foot.aloft(gait.lift)
-  for frame in 0..2 * loop_frames { foot = foot.after(gait.move_at(frame), load) }
+  for frame in 0..2 * loop_frames { foot = foot.after(gait.effort_at(frame), load) }
   foot is :sunk(_)
 }
 

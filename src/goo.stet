@@ -7,7 +7,7 @@ import ./canvas { Canvas, Point, pixel, point }
 import ./colors { white }
 import ./direction { ease }
 import ./pose { Pose, frame_height, frame_width, surface }
-import ./story { Frame, Role }
+import ./story { ActFrame, Role }
 import ./vegetable { Vegetable }
 
 // The strings snap one at a time from this frame, and have gone before the hug's loop begins.
@@ -97,7 +97,7 @@ fn draw_string(edit layer: Canvas, base: Point, top: Point, sag: F64, gap: F64) 
 }
 
 // Returns the strings between the straggler and the place where it sank.
-pub fn strings(act: Act, frame: Frame) -> Canvas {
+pub fn strings(act: Act, frame: ActFrame) -> Canvas {
   hole = act.pose(:straggler, story.grip_frame).stance.trunk.x
     + act.camera(story.grip_frame)
     - act.camera(frame)

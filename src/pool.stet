@@ -27,7 +27,7 @@ pub type Foot =
   | sunk(Depth)
 
 // What is done with a foot during one frame.
-pub type Move =
+pub type Effort =
   | lift(Height)
   | press
   | haul(Size)  // a friend pulls it up to this depth, and 0 frees it
@@ -57,21 +57,21 @@ pub fn Foot.height(self) -> Int {
 }
 
 // Returns the foot one frame later.
-pub fn Foot.after(self, move: Move, load: Load) -> Foot {
+pub fn Foot.after(self, effort: Effort, load: Load) -> Foot {
   // A foot that lands hard stays on the surface, and one that lands softly goes straight in.
-  claim if self is :aloft(fall) and move is :press {
+  claim if self is :aloft(fall) and effort is :press {
     if load.weight * fall >= hard_blow { result is :firm(_) } else { result is :sunk(_) }
   }
 
   // Without a friend, a sunk foot keeps going down until it floats, however it struggles.
-  claim if self is :sunk(depth) and move is not :haul(_) {
+  claim if self is :sunk(depth) and effort is not :haul(_) {
     result.depth() > depth or result.depth() == load.floats_at
   }
 
   // Nobody goes under.
   claim result.depth() <= load.floats_at
 
-  match (self, move) {
+  match (self, effort) {
     (:sunk(_), :haul(0)) => :aloft(1)
     (:sunk(depth), :haul(target)) => :sunk(min(min(depth, target), load.floats_at))
     (:sunk(depth), _) => sink(depth, load)

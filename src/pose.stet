@@ -4,7 +4,7 @@ import ./canvas { Point, pixel, point }
 import ./direction { Cue, Gesture }
 import ./gait { Cadence, Gait }
 import ./pool { Foot }
-import ./story { Frame, Side }
+import ./story { ActFrame, Side }
 import ./vegetable { Vegetable }
 
 pub const frame_width = 128
@@ -35,7 +35,7 @@ pub fn Trunk.row(self, row: Int) -> Point {
 }
 
 // One character in one frame, before its limbs are placed.
-pub data Stance { cue: Cue, frame: Frame, feet: [Foot; 2], trunk: Trunk }
+pub data Stance { cue: Cue, frame: ActFrame, feet: [Foot; 2], trunk: Trunk }
 
 pub data Pose { stance: Stance, legs: [Limb; 2], arms: [Limb; 2] }
 
@@ -47,7 +47,7 @@ pub fn Pose.leading_arm(self) -> Limb {
 const highest_bounce = 3
 
 // Returns how far the hips are above their standing height, in each frame of a step.
-fn bounce(cadence: Cadence, frame: Frame) -> Int {
+fn bounce(cadence: Cadence, frame: ActFrame) -> Int {
   heights: List<Int> = match cadence {
     :pound => [0, -2, -1, 0, 2, highest_bounce]
     :trot => [0, -1, 0, 2]
@@ -63,7 +63,7 @@ pub fn stand(
   role: story.Role,
   cue: Cue,
   feet: [Foot; 2],
-  frame: Frame,
+  frame: ActFrame,
 ) -> Stance {
   gait = runner.gait()
   has_stopped = role is :straggler and story.stop_frame <= frame < story.landing_frame(gait)

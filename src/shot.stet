@@ -7,10 +7,10 @@ import ./figure
 import ./flourish
 import ./goo
 import ./pose { frame_height, frame_width }
-import ./story { Frame }
+import ./story { ActFrame }
 
 // Without a garden, the ground is left clear for a game's own scenery.
-pub fn draw(act: Act, frame: Frame, garden: Garden?) -> Canvas {
+pub fn draw(act: Act, frame: ActFrame, garden: Garden?) -> Canvas {
   claim result.width == frame_width and result.height == frame_height
 
   var picture = garden?.view(act.camera(frame)) else Canvas(frame_width, frame_height)
@@ -36,7 +36,7 @@ pub fn draw(act: Act, frame: Frame, garden: Garden?) -> Canvas {
 
 // Whenever the stout one holds out a hand, that comes in front of its friend's leaves, though never
 // in front of its body.
-fn reach_across(edit picture: Canvas, act: Act, frame: Frame) {
+fn reach_across(edit picture: Canvas, act: Act, frame: ActFrame) {
   stout = act.part(act.role_of(:stout))
   posed = act.pose(stout.role, frame)
   if posed.stance.cue.gesture is :offer | :grope | :hold {

@@ -3,7 +3,7 @@
 part proofs/story
 
 import ./gait { Gait, highest_lift, is_enough, is_in_step, running_stays_up, solve }
-import ./pool { Foot, Load, Move }
+import ./pool { Effort, Foot, Load }
 
 // An act has these scenes in this order, and each is a row of the sheet.
 pub table Scene | is_loop: Bool {
@@ -22,9 +22,9 @@ pub const scene_frames = gait.loop_frames
 pub const act_frames = 9 * scene_frames
 
 // A frame of an act. The last value is the moment at which the next act begins.
-pub type Frame = Int where 0 <= it <= act_frames
+pub type ActFrame = Int where 0 <= it <= act_frames
 
-pub fn Scene.start(self) -> Frame { Int(self) * scene_frames }
+pub fn Scene.start(self) -> ActFrame { Int(self) * scene_frames }
 
 pub type Role = straggler | rescuer
 pub type Side = Int where 0 <= it <= 1  // 0 is on the left of the picture
@@ -41,10 +41,10 @@ const heave_frames = 7
 const flight_height = 18
 
 // The straggler comes down from the flight on a footfall, and so is running when it lands.
-pub fn landing_frame(gait: Gait) -> Frame { 164 / gait.cadence.step * gait.cadence.step }
+pub fn landing_frame(gait: Gait) -> ActFrame { 164 / gait.cadence.step * gait.cadence.step }
 
 // Returns how far above its usual path the straggler is, as it flies out of the pool.
-pub fn altitude(gait: Gait, frame: Frame) -> Int {
+pub fn altitude(gait: Gait, frame: ActFrame) -> Int {
   flown = frame - pop_frame + 1
   length = landing_frame(gait) - pop_frame + 1
   if 0 < flown < length {
@@ -55,12 +55,12 @@ pub fn altitude(gait: Gait, frame: Frame) -> Int {
 }
 
 // The second foot is one step ahead of the first.
-pub fn stride_frame(gait: Gait, side: Side, frame: Frame) -> Size {
+pub fn stride_frame(gait: Gait, side: Side, frame: ActFrame) -> Size {
   frame + side * gait.cadence.step
 }
 
-fn script(gait: Gait, load: Load, role: Role, side: Side, frame: Frame) -> Move {
-  running = gait.move_at(stride_frame(gait, side, frame))
+fn script(gait: Gait, load: Load, role: Role, side: Side, frame: ActFrame) -> Effort {
+  running = gait.effort_at(stride_frame(gait, side, frame))
   if role is :rescuer or frame < stop_frame or frame >= landing_frame(gait) { return running }
   is_planted = gait.phase(stride_frame(gait, side, stop_frame)) == 0
   if not is_planted and frame < set_down_frame {
@@ -74,20 +74,20 @@ fn script(gait: Gait, load: Load, role: Role, side: Side, frame: Frame) -> Move 
 }
 
 // The pull comes in heaves, and the pool takes a little back between them. No heave frees the foot.
-fn heave(load: Load, pulled: Size) -> Move {
+fn heave(load: Load, pulled: Size) -> Effort {
   if pulled % heave_frames >= 4 { return :press }
   progress = pulled / heave_frames * 4 + pulled % heave_frames + 1
   :haul(max(load.floats_at * (14 - progress) / 14, 1))
 }
 
 // The rescuer runs all through an act, and the straggler until it stops and again once it lands.
-spec fn is_running(gait: Gait, role: Role, frame: Frame) -> Bool {
+spec fn is_running(gait: Gait, role: Role, frame: ActFrame) -> Bool {
   role is :rescuer or frame < stop_frame or frame >= landing_frame(gait)
 }
 
 // A running foot is on the surface for the first frames of each stride, and in the air for the
 // rest.
-pub spec fn keeps_time(foot: Foot, cadence: gait.Cadence, side: Side, frame: Frame) -> Bool {
+pub spec fn keeps_time(foot: Foot, cadence: gait.Cadence, side: Side, frame: ActFrame) -> Bool {
   is_down = (frame + side * cadence.step) % (2 * cadence.step) < cadence.contact
   if is_down { foot is :firm(_) } else { foot is :aloft(_) }
 }
@@ -170,7 +170,13 @@ pub fn footsteps(load: Load, leg: gait.LegLength, role: Role, side: Side) -> Lis
 }
 
 // Nobody gets to rest: no foot is on the surface for five frames in a row.
-pub proof fn nobody_stands(load: Load, leg: gait.LegLength, role: Role, side: Side, from: Frame) {
+pub proof fn nobody_stands(
+  load: Load,
+  leg: gait.LegLength,
+  role: Role,
+  side: Side,
+  from: ActFrame,
+) {
   require from + 4 <= act_frames
   claim any frame in from..=from + 4 { footsteps(load, leg, role, side)[frame] is not :firm(_) }
 
@@ -182,7 +188,13 @@ pub proof fn nobody_stands(load: Load, leg: gait.LegLength, role: Role, side: Si
 
 // Nobody hovers: each of the rescuer's feet comes down on the surface in any twelve frames, and so
 // does each of the straggler's from the hug on.
-pub proof fn nobody_hovers(load: Load, leg: gait.LegLength, role: Role, side: Side, from: Frame) {
+pub proof fn nobody_hovers(
+  load: Load,
+  leg: gait.LegLength,
+  role: Role,
+  side: Side,
+  from: ActFrame,
+) {
   require from + 12 <= act_frames, role is :rescuer or from >= Scene.hug.start()
   claim any frame in from..from + 12 {
     footsteps(load, leg, role, side)[frame] is :aloft(_)

@@ -1,14 +1,14 @@
 // Follows one foot through the script, a frame at a time.
 part of story
 
-// All that the proof knows of a foot after its move in this frame.
+// All that the proof knows of a foot after its effort in this frame.
 spec fn is_on_script(
   foot: Foot,
   gait: Gait,
   load: Load,
   role: Role,
   side: Side,
-  frame: Frame,
+  frame: ActFrame,
 ) -> Bool {
   if is_running(gait, role, frame) or frame == stop_frame {
     is_in_step(foot, gait, stride_frame(gait, side, frame))
@@ -28,7 +28,14 @@ spec fn is_on_script(
   }
 }
 
-proof fn stays_on_script(foot: Foot, gait: Gait, load: Load, role: Role, side: Side, frame: Frame) {
+proof fn stays_on_script(
+  foot: Foot,
+  gait: Gait,
+  load: Load,
+  role: Role,
+  side: Side,
+  frame: ActFrame,
+) {
   require is_enough(gait, load.weight), gait.lift <= highest_lift(18)
   require if frame == 0 {
     foot == :aloft(gait.lift)

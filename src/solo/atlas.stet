@@ -8,7 +8,7 @@ import ../vegetable { Pair }
 import ./clip { Clip }
 import ./footwork
 import ./grid
-import ./moves { Action, Frame }
+import ./moves { Action, MoveFrame }
 
 type Contact = air | surface | sunk
 
@@ -35,7 +35,7 @@ table contact(foot: Foot) -> Contact {
 
 fn spot(at: Point) -> Spot { Spot { x: pixel(at.x), y: pixel(at.y) } }
 
-fn cell(played: Clip, frame: Frame) -> Cell {
+fn cell(played: Clip, frame: MoveFrame) -> Cell {
   posed = played.pose(frame)
   var soles = List<Sole>()
   for side, steps in played.own.steps {

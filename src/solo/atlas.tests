@@ -127,7 +127,7 @@ fn is_at_lip(sole: Boot, step: Step) -> Bool {
   sole.y == surface - 1 and step.soles.any(other => other.state == "sunk")
 }
 
-fn is_behind_hand(played: Clip, frame: Frame, sole: Boot) -> Bool {
+fn is_behind_hand(played: Clip, frame: MoveFrame, sole: Boot) -> Bool {
   played.pose(frame).arms.any(arm => {
     (pixel(arm.tip.x) - sole.x).abs() <= 2 and (pixel(arm.tip.y) - sole.y).abs() <= 2
   })

@@ -6,7 +6,7 @@ import ../pool { Foot }
 import ../pose { Pose, Stance }
 import ../vegetable { Pair, Vegetable }
 import ./footwork
-import ./moves { Action, Frame, Move }
+import ./moves { Action, Move, MoveFrame }
 import ./staging
 
 // Who does what, with what becomes of each foot in every frame.
@@ -19,12 +19,12 @@ fn cast(runner: Vegetable, action: Action) -> Part {
 }
 
 // Returns how far to the right its anchor has gone since the move's first frame.
-pub fn Part.gone(self, frame: Frame) -> Int {
+pub fn Part.gone(self, frame: MoveFrame) -> Int {
   staging.gone(@action.move, frame) * @action.way.heading
 }
 
 // Returns how far to the right its anchor goes just before this frame.
-pub fn Part.advance(self, frame: Frame) -> Int {
+pub fn Part.advance(self, frame: MoveFrame) -> Int {
   staging.advance(@action.move, frame) * @action.way.heading
 }
 
@@ -57,14 +57,14 @@ fn spacing(pair: Pair, sinker: Build) -> Spacing {
 pub fn rescue_distance(pair: Pair, sinker: Build) -> Int { pixel(spacing(pair, sinker).reach) }
 
 // `x` is in pixels to the right of the anchor in the middle of the frame.
-fn Clip.stance(self, part: Part, x: F64, frame: Frame) -> Stance {
+fn Clip.stance(self, part: Part, x: F64, frame: MoveFrame) -> Stance {
   Action { move, way } = part.action
   cue = Cue { ..staging.cue(move, @spacing.crouch, frame).heading(way.heading), x }
   feet = [part.steps[0][frame], part.steps[1][frame]]
   pose.stand(part.runner, move.role, cue, feet, move.in_story(frame))
 }
 
-pub fn Clip.pose(self, frame: Frame) -> Pose {
+pub fn Clip.pose(self, frame: MoveFrame) -> Pose {
   // Until they take hold there may be nobody there, so a hand doesn't follow the friend's jogging.
   moment = if @own.action.move is :pull | :pop_free { frame } else { 0 }
   start = @spacing.reach * F64(@own.action.way.heading)

@@ -117,7 +117,7 @@ test "each sole is on, over or under the surface, as the pool says" (seed: Int, 
 }
 
 // Returns the pixel of the leading hand, in a world where the move began with its anchor here.
-fn hand_in_world(clip: Clip, anchor: Int, frame: Frame) -> Point {
+fn hand_in_world(clip: Clip, anchor: Int, frame: MoveFrame) -> Point {
   hand = clip.pose(frame).leading_arm().tip
   canvas.point(F64(anchor + clip.own.gone(frame) + pixel(hand.x)), F64(pixel(hand.y)))
 }

@@ -3,7 +3,7 @@
 import ../gait { LegLength, solve }
 import ../pool { Foot, Load }
 import ../story { Side, keeps_time, obeys_pool }
-import ./moves { Frame, Move }
+import ./moves { Move, MoveFrame }
 
 // Returns what has become of one foot in each frame of a move, and in the frame after it.
 pub fn footsteps(load: Load, leg: LegLength, move: Move, side: Side) -> List<Foot> {
@@ -56,7 +56,7 @@ pub proof fn joins_obey_pool(load: Load, leg: LegLength, move: Move, next: Move,
 }
 
 // Within a move, no foot is on the surface for five frames in a row.
-pub proof fn nobody_stands(load: Load, leg: LegLength, move: Move, side: Side, from: Frame) {
+pub proof fn nobody_stands(load: Load, leg: LegLength, move: Move, side: Side, from: MoveFrame) {
   require from + 4 <= move.frames()
   claim any frame in from..=from + 4 { footsteps(load, leg, move, side)[frame] is not :firm(_) }
 
@@ -65,7 +65,7 @@ pub proof fn nobody_stands(load: Load, leg: LegLength, move: Move, side: Side, f
 
 // Whether a foot comes down in this frame, hard or softly. No move ends with a foot on the surface,
 // so one that's there in the first frame has just landed.
-pub fn is_footfall(steps: [Foot], frame: Frame) -> Bool {
+pub fn is_footfall(steps: [Foot], frame: MoveFrame) -> Bool {
   if frame == 0 { return steps[0] is :firm(_) }
   steps[frame - 1] is :aloft(_) and steps[frame] is not :aloft(_)
 }

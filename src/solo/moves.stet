@@ -1,5 +1,5 @@
 // The moves that a game can have one companion make, and which may follow which.
-import ../story { Role, Scene, scene_frames }
+import ../story { ActFrame, Role, Scene, scene_frames }
 
 // Each move sets out from the first frame of one loop, and leads to the first frame of another. So
 // however moves are chained, every join is a step into the first frame of a loop.
@@ -20,9 +20,9 @@ pub table Move | rows: Int | from: Move | to: Move | role: Role | scene: Scene {
 }
 
 // A frame of a move. The one after a move's last is the moment at which the next move begins.
-pub type Frame = Int where 0 <= it <= 3 * scene_frames
+pub type MoveFrame = Int where 0 <= it <= 3 * scene_frames
 
-pub fn Move.frames(self) -> Frame { @rows * scene_frames }
+pub fn Move.frames(self) -> MoveFrame { @rows * scene_frames }
 
 pub fn Move.is_loop(self) -> Bool { @from == self }
 
@@ -33,7 +33,7 @@ pub fn Move.may_follow(self, earlier: Move) -> Bool {
   if earlier.is_loop() { @from == earlier } else { self == earlier.to }
 }
 
-pub fn Move.in_story(self, frame: Frame) -> story.Frame { @scene.start() + frame }
+pub fn Move.in_story(self, frame: MoveFrame) -> ActFrame { @scene.start() + frame }
 
 pub table Way | heading: Int {
   right       | 1

@@ -5,9 +5,9 @@ import ../flourish
 import ../goo
 import ../pose { frame_height, frame_width }
 import ./clip { Clip }
-import ./moves { Frame }
+import ./moves { MoveFrame }
 
-pub fn draw(clip: Clip, frame: Frame) -> Canvas {
+pub fn draw(clip: Clip, frame: MoveFrame) -> Canvas {
   claim result.width == frame_width and result.height == frame_height
 
   runner = clip.own.runner

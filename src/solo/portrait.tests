@@ -94,7 +94,7 @@ test "in flight, the strings stay rooted where it sank" (seed: Int, build: Build
 }
 
 // Returns the columns of the world that a body covers, if the move began with its anchor here.
-fn body_columns(played: Clip, anchor: Int, frame: Frame) -> List<Int> {
+fn body_columns(played: Clip, anchor: Int, frame: MoveFrame) -> List<Int> {
   bare = figure.draw_bare(played.own.runner, played.pose(frame).stance)
   columns_drawn(bare, 0, surface).map(x => x + anchor + played.own.gone(frame))
 }

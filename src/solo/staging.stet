@@ -5,7 +5,7 @@
 // leads to begins. That's why nothing changes in a move's first frame or its last.
 import ../canvas { pixel }
 import ../direction { Cue, Gesture, Mood, ease, lean_per_speed, run_up, running_speed }
-import ./moves { Frame, Move }
+import ./moves { Move, MoveFrame }
 
 const turn_frame = 12
 
@@ -30,7 +30,7 @@ fn travel(move: Move, time: F64) -> F64 {
 }
 
 // Returns how many whole pixels the anchor goes forward just before this frame.
-pub fn advance(move: Move, frame: Frame) -> Int { gone(move, frame) - gone(move, frame - 1) }
+pub fn advance(move: Move, frame: MoveFrame) -> Int { gone(move, frame) - gone(move, frame - 1) }
 
 // Returns how many whole pixels the anchor has gone forward since the move's first frame.
 pub fn gone(move: Move, frame: Int) -> Int { pixel(travel(move, F64(frame))) }
@@ -100,7 +100,7 @@ fn toss(move: Move, time: F64) -> F64 {
 }
 
 // `crouch` is how low it has to bend to reach its friend.
-pub fn cue(move: Move, crouch: F64, frame: Frame) -> Cue {
+pub fn cue(move: Move, crouch: F64, frame: MoveFrame) -> Cue {
   time = F64(frame)
   speed = travel(move, time + 0.5) - travel(move, time - 0.5)
   (mood, gesture) = acting(move, frame)
