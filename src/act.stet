@@ -1,26 +1,26 @@
 // One telling of the story. The sheet has two acts, so that each companion has a turn at sinking.
 import ./canvas { pixel }
+import ./casting { Part }
 import ./catalog { Build }
-import ./direction { Spacing }
-import ./pool { Foot }
-import ./pose { Pose, Stance }
+import ./direction { Cue, Spacing }
+import ./pose { Pose }
 import ./story { ActFrame, Role }
 import ./vegetable { Pair, Vegetable }
-
-// One companion's part in an act, with what becomes of each foot in every frame.
-pub data Part { runner: Vegetable, role: Role, steps: [List<Foot>; 2] }
 
 fn cast(runner: Vegetable, role: Role) -> Part {
   left = story.footsteps(runner.load, runner.leg, role, 0)
   right = story.footsteps(runner.load, runner.leg, role, 1)
-  Part { runner, role, steps: [left, right] }
+  Part { runner, role, start: 0, steps: [left, right] }
 }
 
 // Whether this vegetable plays the part, on the feet that the story gives its weight and legs.
 spec fn is_cast(part: Part, runner: Vegetable, role: Role) -> Bool {
-  identical(part.runner, runner) and part.role == role and every side: story.Side {
-    part.steps[side] == story.footsteps(runner.load, runner.leg, role, side)
-  }
+  identical(part.runner, runner)
+    and part.role == role
+    and part.start == 0
+    and every side: story.Side {
+      part.steps[side] == story.footsteps(runner.load, runner.leg, role, side)
+    }
 }
 
 // `heading` is 1 if the act begins by running to the right, and -1 if to the left.
@@ -59,13 +59,13 @@ pub fn Act.camera(self, frame: ActFrame) -> Int {
   if @heading > 0 { gone } else { pixel(direction.camera(F64(story.act_frames))) - gone }
 }
 
-fn Act.stance(self, part: Part, frame: ActFrame) -> Stance {
-  cue = direction.cue(part.role, @spacing, frame).heading(@heading)
-  pose.stand(part.runner, part.role, cue, [part.steps[0][frame], part.steps[1][frame]], frame)
+fn Act.cue(self, role: Role, frame: ActFrame) -> Cue {
+  direction.cue(role, @spacing, frame).heading(@heading)
 }
 
 pub fn Act.pose(self, role: Role, frame: ActFrame) -> Pose {
   own = @part(role)
   friend = @part(if role is :straggler { :rescuer } else { :straggler })
-  pose.pose(own.runner, @stance(own, frame), friend.runner, @stance(friend, frame))
+  other = friend.stance(@cue(friend.role, frame), frame)
+  pose.pose(own.runner, own.stance(@cue(own.role, frame), frame), friend.runner, other)
 }

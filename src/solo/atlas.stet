@@ -44,7 +44,7 @@ fn cell(played: Clip, frame: MoveFrame) -> Cell {
     soles.push(Sole { x, y, state: contact(steps[frame]), footfall })
   }
 
-  Cell { dx: played.own.advance(frame), hand: spot(posed.leading_arm().tip), soles }
+  Cell { dx: played.advance(frame), hand: spot(posed.leading_arm().tip), soles }
 }
 
 fn entry(pair: Pair, build: Build, action: Action) -> Entry {

@@ -78,7 +78,7 @@ test "within a move, nothing goes further in a frame than it may in the story" (
       // The body stays over its anchor, so it goes across only as the game moves that.
       expect before.stance.trunk.x == 64
       down = after.stance.trunk.top - before.stance.trunk.top
-      motion.expect_smooth_body(clip.own.advance(frame), down)
+      motion.expect_smooth_body(clip.advance(frame), down)
       motion.expect_smooth_hands(before, after)
       motion.expect_smooth_feet_and_leaves(runner, before, after)
     }
@@ -95,7 +95,7 @@ test "a foot that's down never slides more than 2 pixels from where it landed" (
   for action in round_trip() {
     clip = Clip(pair, build, action)
     for frame in 0..action.move.frames() {
-      anchor += clip.own.advance(frame)
+      anchor += clip.advance(frame)
       sole = clip.pose(frame).legs[side].tip
       place = anchor + pixel(sole.x)
       landed = if pixel(sole.y) < pose.surface { none } else { landed else place }
@@ -119,7 +119,7 @@ test "each sole is on, over or under the surface, as the pool says" (seed: Int, 
 // Returns the pixel of the leading hand, in a world where the move began with its anchor here.
 fn hand_in_world(clip: Clip, anchor: Int, frame: MoveFrame) -> Point {
   hand = clip.pose(frame).leading_arm().tip
-  canvas.point(F64(anchor + clip.own.gone(frame) + pixel(hand.x)), F64(pixel(hand.y)))
+  canvas.point(F64(anchor + clip.gone(frame) + pixel(hand.x)), F64(pixel(hand.y)))
 }
 
 fn expect_joined_hands(seed: Int, sinker: Build, way: Way) {

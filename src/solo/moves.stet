@@ -4,7 +4,10 @@ import ../story { ActFrame, Role, Scene, scene_frames }
 // Each move sets out from the first frame of one loop, and leads to the first frame of another. So
 // however moves are chained, every join is a step into the first frame of a loop.
 //
-// Its feet do what that role's do in the story, from the start of that scene.
+// Its feet do what that role's do in the story, from the start of that scene. A rescuer never
+// breaks step, so its footwork is the same in every scene. That's why run, slow, jog, start, turn
+// and offer can all borrow :reach, which gives them its feet but not its outstretched hand. The
+// :run scene would look the same, but it has no frame before it, and joins_obey_pool needs one.
 pub table Move | rows: Int | from: Move | to: Move | role: Role | scene: Scene {
   run          | 1         | :run       | :run     | :rescuer   | :reach
   slow         | 1         | :run       | :jog     | :rescuer   | :reach

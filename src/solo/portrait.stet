@@ -11,13 +11,13 @@ pub fn draw(clip: Clip, frame: MoveFrame) -> Canvas {
   claim result.width == frame_width and result.height == frame_height
 
   runner = clip.own.runner
-  move = clip.own.action.move
+  move = clip.action.move
   posed = clip.pose(frame)
   var picture = Canvas(frame_width, frame_height)
   goo.draw_footing(edit picture, runner, posed)
   if move is :pop_free {
     // The strings stay rooted in the pool as the anchor leaves them behind.
-    hole = posed.stance.trunk.x - clip.own.gone(frame)
+    hole = posed.stance.trunk.x - clip.gone(frame)
     picture.stamp(goo.strings_from(hole, runner, posed), 0, 0)
   }
 

@@ -87,7 +87,7 @@ fn columns_drawn(picture: Canvas, top: Int, bottom: Int) -> List<Int> {
 test "in flight, the strings stay rooted where it sank" (seed: Int, build: Build, way: Way) {
   pop = Clip(vegetable.grow_pair(seed), build, Action { move: :pop_free, way })
   for frame in 26..=40 {
-    hole = 64 - pop.own.gone(frame)
+    hole = 64 - pop.gone(frame)
     roots = columns_drawn(draw(pop, frame), surface, surface)
     expect roots.any(x => x < hole) and roots.any(x => x > hole)
   }
@@ -96,7 +96,7 @@ test "in flight, the strings stay rooted where it sank" (seed: Int, build: Build
 // Returns the columns of the world that a body covers, if the move began with its anchor here.
 fn body_columns(played: Clip, anchor: Int, frame: MoveFrame) -> List<Int> {
   bare = figure.draw_bare(played.own.runner, played.pose(frame).stance)
-  columns_drawn(bare, 0, surface).map(x => x + anchor + played.own.gone(frame))
+  columns_drawn(bare, 0, surface).map(x => x + anchor + played.gone(frame))
 }
 
 test "after a rescue, there's room for a hand between their bodies" (

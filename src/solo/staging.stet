@@ -99,13 +99,14 @@ fn toss(move: Move, time: F64) -> F64 {
   }
 }
 
-// `crouch` is how low it has to bend to reach its friend.
-pub fn cue(move: Move, crouch: F64, frame: MoveFrame) -> Cue {
+// `x` is how far ahead of the middle of the frame it stands, and `crouch` is how low it has to bend
+// to reach its friend.
+pub fn cue(move: Move, x: F64, crouch: F64, frame: MoveFrame) -> Cue {
   time = F64(frame)
   speed = travel(move, time + 0.5) - travel(move, time - 0.5)
   (mood, gesture) = acting(move, frame)
   Cue {
-    x: 0,
+    x,
     speed,
     facing: if move is :turn and frame >= turn_frame { -1 } else { 1 },
     lean: lean(move, time) + speed * lean_per_speed,

@@ -2,7 +2,7 @@ test "each move ends with the direction, and the step, that the next begins with
   move = each(Move.all)
   for next in Move.all.filter(next => next.may_follow(move)) {
     heading = if move is :turn { -1 } else { 1 }
-    expect cue(move, 2, move.frames()) == cue(next, 2, 0).heading(heading)
+    expect cue(move, 0, 2, move.frames()) == cue(next, 0, 2, 0).heading(heading)
     expect advance(move, move.frames()) == advance(next, 0)
   }
 }
