@@ -4,7 +4,11 @@
 //
 // Nothing here may change from the first frame of a loop up to the first frame of the next scene.
 // That's why most changes begin one frame into a scene.
-import ./story { ActFrame, Role, grip_frame, pop_frame, stop_frame }
+//
+// A frame that has to match the feet is written with its name from story.stet, and one at the edge
+// of a loop with its name from below. A frame that's a bare number is a matter of taste, so long as
+// it leaves the loops alone.
+import ./story { ActFrame, Role, Scene, grip_frame, landed_frame, pop_frame, stop_frame }
 
 pub type Mood =
   | running
@@ -46,16 +50,23 @@ pub const lean_per_speed = 0.03
 // middle.
 pub const rear_x = -26.0
 
+// The nearest frames to each loop at which a direction starts or finishes changing.
+const after_run = Scene.hesitate.start() + 1
+const before_reach = Scene.reach.start() - 1
+const after_reach = Scene.pull.start() + 1
+const after_hug = Scene.set_off.start() + 1
+const before_run = story.act_frames - 1
+
 const turn_frame = 67
 const change_frames = 4
 
 // Returns a value that eases from each (frame, value) key to the next, and is still outside them.
-pub fn ease(keys: [(F64, F64)], time: F64) -> F64 {
-  next = keys.find_where(key => key.0 > time) else return keys[keys.size - 1].1
+pub fn ease(keys: [(Int, F64)], time: F64) -> F64 {
+  next = keys.find_where(key => F64(key.0) > time) else return keys[keys.size - 1].1
   if next == 0 { return keys[0].1 }
-  (from_time, from) = keys[next - 1]
-  (to_time, to) = keys[next]
-  along = (time - from_time) / (to_time - from_time)
+  (from_frame, from) = keys[next - 1]
+  (to_frame, to) = keys[next]
+  along = (time - F64(from_frame)) / F64(to_frame - from_frame)
   from + (to - from) * along * along * (3 - 2 * along)
 }
 
@@ -69,65 +80,74 @@ pub fn run_up(time: F64, start: F64, frames: F64) -> F64 {
 // Returns how far the camera has gone. It stops with the straggler, follows its flight, and leaves
 // the way that it came.
 pub fn camera(time: F64) -> F64 {
-  running = time - run_up(time, 25, 10) - run_up(time, 195, 18)
-  running_speed * running + ease([(145, 0), (164, 27)], time)
+  // It has to be at rest by the frame before the straggler's foot is left down.
+  slowing = run_up(time, F64(after_run), F64(stop_frame - 1 - after_run))
+  running = time - slowing - run_up(time, 195, 18)
+  running_speed * running + ease([(pop_frame + 1, 0), (landed_frame, 27)], time)
 }
 
 fn place(role: Role, spacing: Spacing, time: F64) -> F64 {
   hugging = spacing.hug / 2
   helping = rear_x + spacing.reach
   match role {
-    :straggler => ease([(145, rear_x), (165, -hugging), (194, -hugging), (215, rear_x)], time)
+    :straggler =>
+      ease([(pop_frame + 1, rear_x), (165, -hugging), (194, -hugging), (before_run, rear_x)], time)
     :rescuer => ease(
       [
-        (25, -rear_x),
+        (after_run, -rear_x),
         (48, 33),
         (73, 33),
         (94, helping),
-        (145, helping),
+        (pop_frame + 1, helping),
         (156, helping + 8),
         (166, hugging),
         (194, hugging),
-        (215, -rear_x),
+        (before_run, -rear_x),
       ],
       time,
     )
   }
 }
 
-table straggler_acting(frame: Int) -> (Mood, Gesture) {
-  0..=27    => (:running, :pump)
-  28..=35   => (:curious, :pump)
-  36..=50   => (:curious, :ponder)
-  51..=58   => (:puzzled, :dangle)
-  59..=66   => (:dismayed, :dangle)
-  67..=89   => (:dismayed, :throw_up)
-  90..=121  => (:anxious, :grope)
-  122..=143 => (:straining, :hold)
-  144..=149 => (:alarmed, :hold)
-  150..=163 => (:delighted, :hold)
-  164..=194 => (:blissful, :embrace)
-  195..=206 => (:delighted, :pump)
-  else      => (:running, :pump)
+// The frame from which an actor has a mood and a gesture, until its next beat.
+pub type Beat = (Int, Mood, Gesture)
+
+// Before its first beat, an actor just runs.
+pub fn acting(script: [Beat], frame: Int) -> (Mood, Gesture) {
+  (_, mood, gesture) = script.last_where(beat => beat.0 <= frame) else return (:running, :pump)
+  (mood, gesture)
 }
 
-table rescuer_acting(frame: Int) -> (Mood, Gesture) {
-  0..=33    => (:running, :pump)
-  34..=55   => (:carefree, :pump)
-  56..=61   => (:puzzled, :pump)
-  62..=73   => (:alarmed, :throw_up)
-  74..=87   => (:anxious, :pump)
-  88..=121  => (:anxious, :offer)
-  122..=145 => (:straining, :hold)
-  146..=163 => (:delighted, :hold)
-  164..=194 => (:blissful, :embrace)
-  195..=206 => (:delighted, :pump)
-  else      => (:running, :pump)
+table beats(role: Role) -> [Beat] {
+  :straggler => [
+    (28, :curious, :pump),
+    (stop_frame, :curious, :ponder),
+    (51, :puzzled, :dangle),
+    (59, :dismayed, :dangle),
+    (67, :dismayed, :throw_up),
+    (90, :anxious, :grope),
+    (grip_frame, :straining, :hold),
+    (pop_frame, :alarmed, :hold),
+    (150, :delighted, :hold),
+    (landed_frame, :blissful, :embrace),
+    (195, :delighted, :pump),
+    (207, :running, :pump),
+  ]
+  :rescuer   => [
+    (34, :carefree, :pump),
+    (56, :puzzled, :pump),
+    (62, :alarmed, :throw_up),
+    (74, :anxious, :pump),
+    (88, :anxious, :offer),
+    (grip_frame, :straining, :hold),
+    (146, :delighted, :hold),
+    (landed_frame, :blissful, :embrace),
+    (195, :delighted, :pump),
+    (207, :running, :pump),
+  ]
 }
 
-fn gesture_at(role: Role, frame: Int) -> Gesture {
-  if role is :straggler { straggler_acting(frame).1 } else { rescuer_acting(frame).1 }
-}
+fn gesture_at(role: Role, frame: Int) -> Gesture { acting(beats(role), frame).1 }
 
 // A new gesture takes a few frames, so that the hands don't jump.
 pub fn gradual_change(frame: Int, gesture_in: fn(Int) -> Gesture) -> Change {
@@ -150,18 +170,29 @@ pub fn cue(role: Role, spacing: Spacing, frame: ActFrame) -> Cue {
   moved = place(role, spacing, time + 0.5) - place(role, spacing, time - 0.5)
   speed = moved + camera(time + 0.5) - camera(time - 0.5)
   x = place(role, spacing, time)
-  closeness = ease([(145, 0), (152, 1.7), (160, 1.7), (166, 1.4), (194, 1.4), (204, 0)], time)
+  (mood, gesture) = acting(beats(role), frame)
+  closeness =
+    ease([(pop_frame + 1, 0), (152, 1.7), (160, 1.7), (166, 1.4), (194, 1.4), (204, 0)], time)
   match role {
     :straggler => {
-      (mood, gesture) = straggler_acting(frame)
-      lean = ease([(121, 0), (132, 0.16), (150, 0.16), (164, 0.08), (193, 0.08), (198, 0)], time)
+      lean = ease(
+        [
+          (after_reach, 0),
+          (132, 0.16),
+          (150, 0.16),
+          (landed_frame, 0.08),
+          (after_hug, 0.08),
+          (198, 0),
+        ],
+        time,
+      )
       Cue {
         x,
         speed,
         facing: if frame < 198 { 1 } else { -1 },
         lean: lean + speed * lean_per_speed,
         crouch: 0,
-        droop: ease([(52, 0), (88, 1), (121, 1), (146, 0)], time),
+        droop: ease([(52, 0), (88, 1), (after_reach, 1), (146, 0)], time),
         toss: -closeness,
         mood,
         gesture,
@@ -169,16 +200,15 @@ pub fn cue(role: Role, spacing: Spacing, frame: ActFrame) -> Cue {
       }
     }
     :rescuer => {
-      (mood, gesture) = rescuer_acting(frame)
       lean = ease(
         [
           (86, 0),
-          (95, -0.1),
+          (before_reach, -0.1),
           (124, -0.1),
           (141, 0.16),
           (148, 0.16),
-          (164, -0.08),
-          (193, -0.08),
+          (landed_frame, -0.08),
+          (after_hug, -0.08),
           (198, 0),
         ],
         time,
@@ -188,7 +218,10 @@ pub fn cue(role: Role, spacing: Spacing, frame: ActFrame) -> Cue {
         speed,
         facing: if frame < turn_frame { 1 } else { -1 },
         lean: lean + speed * lean_per_speed,
-        crouch: ease([(86, 0), (95, spacing.crouch), (130, spacing.crouch), (144, 0)], time),
+        crouch: ease(
+          [(86, 0), (before_reach, spacing.crouch), (130, spacing.crouch), (pop_frame, 0)],
+          time,
+        ),
         droop: 0,
         toss: closeness,
         mood,

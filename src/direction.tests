@@ -1,10 +1,15 @@
-import ./story { Scene }
-
 const spacing = Spacing { reach: 36, crouch: 2, hug: 19 }
 
 expect ease([(10, 2), (20, 6)], 0) == 2
 expect ease([(10, 2), (20, 6)], 15) == 4
 expect ease([(10, 2), (20, 6)], 99) == 6
+
+test "a beat lasts from its own frame until the next one's" {
+  script: List<Beat> = [(5, :curious, :ponder), (9, :alarmed, :throw_up)]
+  expect acting(script, each(-1, 4)) == (:running, :pump)
+  expect acting(script, each(5, 8)) == (:curious, :ponder)
+  expect acting(script, each(9, 99)) == (:alarmed, :throw_up)
+}
 
 test "no direction changes during a loop" {
   role = each(Role.all)

@@ -113,7 +113,7 @@ pub fn strings_from(hole: Int, runner: Vegetable, posed: Pose) -> Canvas {
 
   // The strings draw together as they stretch. That also keeps them in the frame, since the camera
   // leaves the hole close to its side.
-  gather = ease([(F64(story.pop_frame), 1), (F64(first_snap), 0.4)], F64(frame))
+  gather = ease([(story.pop_frame, 1), (first_snap, 0.4)], F64(frame))
   apart = (F64(runner.body.width) * 0.16 + 3) * gather
   for index, anchor in anchors(runner, posed) {
     if anchor.y > F64(surface) { continue }

@@ -40,8 +40,13 @@ pub const pop_frame = 144
 const heave_frames = 7
 const flight_height = 18
 
-// The straggler comes down from the flight on a footfall, and so is running when it lands.
-pub fn landing_frame(gait: Gait) -> ActFrame { 164 / gait.cadence.step * gait.cadence.step }
+// The straggler comes down from the flight on its last footfall up to this frame, and so is running
+// when it lands.
+pub const landed_frame = 164
+
+pub fn landing_frame(gait: Gait) -> ActFrame {
+  landed_frame / gait.cadence.step * gait.cadence.step
+}
 
 // Returns how far above its usual path the straggler is, as it flies out of the pool.
 pub fn altitude(gait: Gait, frame: ActFrame) -> Int {

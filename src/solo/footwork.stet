@@ -5,6 +5,12 @@ import ../pool { Foot, Load }
 import ../story { Side, keeps_time, obeys_pool }
 import ./moves { Move, MoveFrame }
 
+// The story's moments, as frames of the moves that show them. A pull keeps time with a pop_free.
+pub const stop_frame = Move.sink.from_story(story.stop_frame)
+pub const grip_frame = Move.pop_free.from_story(story.grip_frame)
+pub const pop_frame = Move.pop_free.from_story(story.pop_frame)
+pub const landed_frame = Move.pop_free.from_story(story.landed_frame)
+
 // Returns what has become of one foot in each frame of a move, and in the frame after it.
 pub fn footsteps(load: Load, leg: LegLength, move: Move, side: Side) -> List<Foot> {
   claim result.size == move.frames() + 1

@@ -38,6 +38,8 @@ pub fn Move.may_follow(self, earlier: Move) -> Bool {
 
 pub fn Move.in_story(self, frame: MoveFrame) -> ActFrame { @scene.start() + frame }
 
+pub fn Move.from_story(self, frame: ActFrame) -> MoveFrame { frame - @scene.start() }
+
 pub table Way | heading: Int {
   right       | 1
   left        | -1

@@ -3,8 +3,12 @@
 //
 // A move has to begin exactly as the loop that it sets out from does, and end as the loop that it
 // leads to begins. That's why nothing changes in a move's first frame or its last.
+//
+// A frame that has to match the feet is written with its name from footwork.stet. A frame that's a
+// bare number is a matter of taste, so long as the move begins and ends as it should.
 import ../canvas { pixel }
-import ../direction { Cue, Gesture, Mood, ease, lean_per_speed, run_up, running_speed }
+import ../direction { Beat, Cue, acting, ease, lean_per_speed, run_up, running_speed }
+import ./footwork { grip_frame, landed_frame, pop_frame, stop_frame }
 import ./moves { Move, MoveFrame }
 
 const turn_frame = 12
@@ -24,8 +28,8 @@ fn travel(move: Move, time: F64) -> F64 {
     :jog | :turn | :offer | :reach | :sink | :wait => 0
 
     // The rescuer backs away further than its friend flies, so that they end up apart.
-    :pull => ease([(25, 0), (46, -38)], time)
-    :pop_free => ease([(25, 0), (42, 28)], time)
+    :pull => ease([(pop_frame + 1, 0), (46, -38)], time)
+    :pop_free => ease([(pop_frame + 1, 0), (42, 28)], time)
   }
 }
 
@@ -35,27 +39,34 @@ pub fn advance(move: Move, frame: MoveFrame) -> Int { gone(move, frame) - gone(m
 // Returns how many whole pixels the anchor has gone forward since the move's first frame.
 pub fn gone(move: Move, frame: Int) -> Int { pixel(travel(move, F64(frame))) }
 
-table acting(move: Move, frame: Int) -> (Mood, Gesture) {
-  :turn     | 6..=11  => (:curious, :pump)
-  :offer    | 3..=7   => (:anxious, :pump)
-  :offer    | 8..=24  => (:anxious, :hold)
-  :reach    | _       => (:anxious, :hold)
-  :pull     | 0..=1   => (:anxious, :hold)
-  :pull     | 2..=25  => (:straining, :hold)
-  :pull     | 26..=35 => (:delighted, :hold)
-  :pull     | 36..=45 => (:delighted, :pump)
-  :sink     | 4..=11  => (:curious, :pump)
-  :sink     | 12..=25 => (:curious, :ponder)
-  :sink     | 26..=35 => (:puzzled, :ponder)
-  :sink     | 36..=62 => (:dismayed, :throw_up)
-  :sink     | 63..=72 => (:anxious, :beckon)
-  :wait     | _       => (:anxious, :beckon)
-  :pop_free | 0       => (:anxious, :beckon)
-  :pop_free | 1..=23  => (:straining, :hold)
-  :pop_free | 24..=29 => (:alarmed, :hold)
-  :pop_free | 30..=35 => (:delighted, :hold)
-  :pop_free | 36..=45 => (:delighted, :pump)
-  _         | _       => (:running, :pump)
+table beats(move: Move) -> [Beat] {
+  :run or :slow or :jog or :start => []
+  :turn                           => [(6, :curious, :pump), (turn_frame, :running, :pump)]
+  :offer                          => [(3, :anxious, :pump), (8, :anxious, :hold)]
+  :reach                          => [(0, :anxious, :hold)]
+  :pull                           => [
+    (0, :anxious, :hold),
+    (grip_frame, :straining, :hold),
+    (26, :delighted, :hold),
+    (36, :delighted, :pump),
+    (46, :running, :pump),
+  ]
+  :sink                           => [
+    (4, :curious, :pump),
+    (stop_frame, :curious, :ponder),
+    (26, :puzzled, :ponder),
+    (36, :dismayed, :throw_up),
+    (63, :anxious, :beckon),
+  ]
+  :wait                           => [(0, :anxious, :beckon)]
+  :pop_free                       => [
+    (0, :anxious, :beckon),
+    (1, :straining, :hold),
+    (pop_frame, :alarmed, :hold),
+    (30, :delighted, :hold),
+    (36, :delighted, :pump),
+    (46, :running, :pump),
+  ]
 }
 
 fn lean(move: Move, time: F64) -> F64 {
@@ -63,8 +74,8 @@ fn lean(move: Move, time: F64) -> F64 {
     :turn => ease([(2, 0), (10, -0.12), (13, -0.12), (21, 0)], time)
     :offer => ease([(4, 0), (18, reaching_lean)], time)
     :reach => reaching_lean
-    :pull => ease([(4, reaching_lean), (21, -0.16), (28, -0.16), (44, 0)], time)
-    :pop_free => ease([(1, 0), (12, 0.16), (30, 0.16), (44, 0)], time)
+    :pull => ease([(4, reaching_lean), (21, -0.16), (28, -0.16), (landed_frame, 0)], time)
+    :pop_free => ease([(1, 0), (12, 0.16), (30, 0.16), (landed_frame, 0)], time)
     :run | :slow | :jog | :start | :sink | :wait => 0
   }
 }
@@ -74,7 +85,7 @@ fn bend(move: Move, time: F64) -> F64 {
   match move {
     :offer => ease([(4, 0), (18, 1)], time)
     :reach => 1
-    :pull => ease([(10, 1), (24, 0)], time)
+    :pull => ease([(10, 1), (pop_frame, 0)], time)
     else => 0
   }
 }
@@ -91,7 +102,7 @@ fn droop(move: Move, time: F64) -> F64 {
 fn toss(move: Move, time: F64) -> F64 {
   match move {
     :turn => ease([(4, 0), (13, 0.7), (22, 0)], time)
-    :pull => ease([(25, 0), (33, -1.5), (38, -1.5), (46, 0)], time)
+    :pull => ease([(pop_frame + 1, 0), (33, -1.5), (38, -1.5), (46, 0)], time)
     :sink => ease([(50, 0), (66, waiting_toss)], time)
     :wait => waiting_toss
     :pop_free => ease([(34, waiting_toss), (46, 0)], time)
@@ -104,7 +115,7 @@ fn toss(move: Move, time: F64) -> F64 {
 pub fn cue(move: Move, x: F64, crouch: F64, frame: MoveFrame) -> Cue {
   time = F64(frame)
   speed = travel(move, time + 0.5) - travel(move, time - 0.5)
-  (mood, gesture) = acting(move, frame)
+  (mood, gesture) = acting(beats(move), frame)
   Cue {
     x,
     speed,
@@ -117,6 +128,6 @@ pub fn cue(move: Move, x: F64, crouch: F64, frame: MoveFrame) -> Cue {
     gesture,
 
     // The move before ended with the gesture that this one begins with.
-    change: direction.gradual_change(frame, earlier => acting(move, max(earlier, 0)).1),
+    change: direction.gradual_change(frame, earlier => acting(beats(move), max(earlier, 0)).1),
   }
 }
