@@ -46,6 +46,3 @@
 - A sunk companion doesn't turn. Its friend comes to the side that it faces.
 - A solo sheet has no hearts, question marks or exclamation marks.
 - A cutout of the story keeps the shadows, ripples, strings and hearts.
-- If `--clear` is given twice, the last one counts, but both have to be six hex digits.
-- The exit code is 2 for a wrong command line, and 1 if a file can't be saved. The message then names
-  that file, or the folder if that's what is wrong.

@@ -1,34 +1,66 @@
 # Seedlings on Cornstarch
 
+This command makes pixel-art sprite sheets for a game. You give it a seed, and it saves the animations
+as PPM pictures, each with a JSON file that tells the game how to cut it up and play it.
+
 Each seed grows two little vegetables, one stout and one slight, and works out how each must run to
-stay on top of a pool that's firm only when struck. Then a butterfly goes by, one of them stops, and
-the other has to come back.
+stay on top of a pool that's firm only when struck. Then a butterfly goes by, one of them stops and
+sinks, and the other has to come back. A second picture shows the pair on an old seed packet.
 
-Build it with `stet build -o seedlings`, and give it any 64-bit whole number and a folder:
+## Running it
+Build it in this folder, and then give it a seed and a folder to save in:
 
+    $ stet build -o seedlings
     $ ./seedlings 9 pair
     Crimson Alderman (beet, 90 g) pounds along. Sow 19 mm deep.
     Sugar Skitter (pea shoot, 11 g) patters along. Sow 12 mm deep.
 
+That saves three files.
+
 | File | What it is |
 |-|-|
-| pair/sheet.ppm | The animation sheet: 18 rows of 24 frames, each 128 by 96 pixels, with no gaps |
-| pair/sheet.json | The grid, the frame time (60 ms), the surface row, and each row's name, who sinks and whether it loops |
+| pair/sheet.ppm | The story's sprite sheet: 18 rows of 24 frames, each 128 by 96 pixels, with no gaps |
+| pair/sheet.json | How to cut that sheet up and play it |
 | pair/packet.ppm | The pair on an old seed packet, with a sowing depth for each |
 
-A missing folder is made. `pair`, `pair/` and `pair/.` all name the same one.
+This is the whole command line:
 
-`./seedlings 9 pair --cutout` leaves the scenery off the sheet. Its place is filled with magenta
-(#ff00ff), for a game to treat as clear. `--clear` chooses [another color](#choosing-the-clear-color).
+    seedlings SEED FOLDER [--cutout] [--solo] [--clear RRGGBB]
 
-The rows are **run**, hesitate, sink, turn back, **reach**, pull, pop free, **hug** and set off. Those
-in bold are loops, which can be played any number of times before going on. In the first nine rows
-the stout one sinks. In the last nine they run back the other way, and the slight one does. The last
-row leads into the first.
+| Argument | What it does |
+|-|-|
+| `SEED` | It chooses the pair, and may be any signed 64-bit whole number. |
+| `FOLDER` | The files are saved here. A missing folder is made, and `pair`, `pair/` and `pair/.` all name the same one. |
+| `--cutout` | It leaves the scenery off the sheet, and fills its place with magenta (#ff00ff) for a game to treat as clear. The packet is the same either way. |
+| `--solo` | It also saves [a sheet for each companion](#a-sheet-for-each-companion) alone, which a game can steer. |
+| `--clear RRGGBB` | It fills the cutouts with [another color](#choosing-the-clear-color) than magenta. |
+| `-h`, `--help` | It prints a summary of these arguments, and saves nothing. |
+
+A run exits with 0 once all its files are saved, with 2 for a wrong command line, and with 1 if a file
+can't be saved. The message then names that file, or the folder if that's what is wrong.
 
 Each file is saved whole, but a run that fails or is killed may leave files of two runs in the folder,
 even of one seed. So a JSON file may not match its picture, clear color included, until the run is
 repeated and exits 0.
+
+## The story's sheet
+Each row is a scene, which plays from left to right. The rows are **run**, hesitate, sink, turn back,
+**reach**, pull, pop free, **hug** and set off. Those in bold are loops, which can be played any number
+of times before going on. In the first nine rows the stout one sinks. In the last nine they run back the
+other way, and the slight one does. The last row leads into the first.
+
+sheet.json has these fields.
+
+| Field | What it is |
+|-|-|
+| `frame_width`, `frame_height` | The size of a frame, which is 128 by 96 pixels |
+| `columns` | How many frames are in a row, which is 24 |
+| `frame_milliseconds` | How long to show each frame, which is 60 ms |
+| `surface_y` | The row of pixels in a frame, from 0 at its top, on which the feet stand |
+| `clear_color` | Only with `--cutout` and `--clear`: the color to treat as clear |
+| `animations` | One for each row, in order |
+| An animation's `name`, `row`, `loops` | Its name, such as `run_1` or `hug_2`, its row from 0, and whether it loops |
+| An animation's `straggler`, `rescuer` | The name of the one that sinks in that half of the sheet, and of the one that comes back |
 
 ## A sheet for each companion
 `./seedlings 9 pair --solo` also saves stout.ppm, stout.json, slight.ppm and slight.json, and prints:
@@ -102,7 +134,8 @@ Each cutout's JSON file then has a `clear_color`, in lower case, such as `"#00ff
 `--clear ff00ff` too. A sheet with scenery, its JSON and the packet stay as they are.
 
 The color is exactly six hex digits, in either case, with no `#`. Any other form is a wrong command
-line, and so is `--clear` with neither `--cutout` nor `--solo`. Both exit with 2 and save nothing.
+line, and so is `--clear` with neither `--cutout` nor `--solo`. Both exit with 2 and save nothing. If
+`--clear` is given twice, the last one counts, but both have to be six hex digits.
 
 You can choose a color that's also drawn, such as the white of the eyes, and there's no warning. Those
 pixels are then saved one step of blue away (#fffffe for #ffffff), which looks the same and leaves no
@@ -110,6 +143,9 @@ holes. That relies on the game matching the clear color exactly. If it allows a 
 that's far from the art.
 
 ## What's proved
+`stet prove` proves the rules in this section for every input. `stet test --scripts` runs the tests of
+the next section, which try only some inputs.
+
 ### The feet
 The frames are drawn from a model of the pool, which says whether each foot is in the air, on the
 surface or sunk, and how deep. These rules are proved of that model, for every weight and length of
@@ -156,6 +192,7 @@ PPM headers are only tested. So is the command's part: saving the right picture 
 giving the color of `--clear` to the cutouts alone.
 
 ## What's only tested
+### The story and the packet
 These are tested on generated seeds.
 - Feet are drawn on, over or under the surface as the model says, and a floating face stays dry.
   Nothing goes under the surface unless its owner has a foot stuck.
@@ -174,13 +211,12 @@ These are tested on generated seeds.
   They may part in the flight that follows.
 - In a cutout, nothing touches the edge of a frame but the butterfly, which comes and goes over the top.
 
-These are tested on a few small seeds, since a whole sheet is slow to draw.
-- sheet.json agrees with the sheet on the size of a frame, the surface row, which rows loop, and who
-  is the straggler and who the rescuer.
-- The command saves the pictures of the seed that it was given, with the right PPM headers.
-- With `--clear`, each cutout's JSON and the last printed line name the color that the cutout has.
+A whole sheet is slow to draw, so only a few small seeds are used to test that sheet.json agrees with
+the picture on the size of a frame, the surface row, which rows loop, and who sinks and who rescues.
+The program itself checks that the names and the advice fit on the packet, each time it prints them.
 
-These are tested for the solo sheets, on generated seeds.
+### The solo sheets
+These are tested on generated seeds, except for the last, which is tested on two sheets.
 - Each move ends on the picture that its followers begin with. Every join that a game may make passes
   the same test as the story's, and movement within a move has the story's bounds.
 - A foot that's down stays within 2 pixels of where it landed, across the joins too.
@@ -189,13 +225,14 @@ These are tested for the solo sheets, on generated seeds.
 - In either rescue, from either side, the hands are within 2 pixels from the first frame until it's
   free, the strings stay rooted where it sank, and the bodies end up apart.
 - A waiting hand is clear of its owner's leaves, and nothing touches the edge of a frame.
+- Cutting a sheet as its JSON says gives back every frame.
 
-That cutting a solo sheet as its JSON says gives back every frame is tested on two sheets.
-
-That `--clear` takes any six hex digits is tested on generated colors, and what it refuses on examples.
-
-That two runs into one folder don't mix their files is tested with small stand-ins for the pictures.
-So is that the files go in the folder and nowhere else, on generated spellings of its path. Paths through
-links are tested on examples.
-
-That the names and the advice fit on the packet is checked as they're printed.
+### The command
+- On a few seeds, it saves the pictures of the seed that it was given, with the right PPM headers. The
+  files of three runs are also compared with recorded checksums, so a change to the art is noticed.
+- With `--clear`, each cutout's JSON and the last printed line name the color that the cutout has, which
+  is tested on a few seeds too. Generated colors show that any six hex digits are taken, and examples
+  show what's refused.
+- Two runs into one folder don't mix their files, and the files go in that folder and nowhere else,
+  however its path is spelled. Those tests save small stand-ins for the pictures, and generate the
+  spellings. Paths through links are tested on examples.
